@@ -1,0 +1,122 @@
+// Everything that a habit can't choose: the ground, the weather, the friendships, the starting
+// places and the tortoises' own ideas.
+import arrays
+import random
+import ./town { Friendship, Resident, Spot, StreetPlan, house_count, valley_width }
+
+pub const day_count = 12
+pub const hours_per_day = 8
+
+// Every house starts at or west of this line.
+pub const village_edge = 340
+
+const friendship_count = 13
+const patch_count = 11
+
+pub type Percent = Int where 0 <= it <= 120
+
+// `pace` scales the tortoises' walk, and `slippers` the residents'. `sight` is in paces.
+pub table Weather | pace: Percent | slippers: Percent | sight: Int {
+  fine            | 100           | 100               | 400
+  warm            | 120           | 100               | 400
+  rain            | 95            | 80                | 300
+  fog             | 95            | 90                | 110
+  cold            | 75            | 100               | 400
+}
+
+pub table Ground | pace: Percent {
+  meadow         | 100
+  scree          | 70
+  clover         | 60
+  marsh          | 45
+}
+
+pub data Patch { ground: Ground, middle: Spot, radius: Int }
+
+// For the first `hours` of a day, a tortoise ignores the town's habit, and makes for `toward`, a
+// distance south of the valley's north side.
+pub data Whim { hours: Int, toward: town.Southing }
+
+pub data Forecast { weather: Weather, whims: [Whim; house_count] }
+
+pub data Season {
+  friendships: List<Friendship>,
+  start: StreetPlan,
+  patches: List<Patch>,
+  forecasts: [Forecast; day_count],
+}
+
+pub fn Season.ground_at(self, spot: Spot) -> Ground {
+  @patches.first_where(patch => patch.middle.is_within(patch.radius, spot))?.ground else :meadow
+}
+
+// A ring through the whole town leaves nobody friendless, and the rest are picked by chance. The
+// bakery is always fond of the widower.
+pub fn make_friends(edit rng: random.Rng) -> List<Friendship> {
+  var ring = Resident.all.filter(resident => resident is not :bakery | :widower)
+  rng.shuffle(edit ring)
+  ring.extend([Resident.bakery, Resident.widower])
+
+  var friendships = List<Friendship>()
+  for at, resident in ring {
+    friendships.push(Friendship(resident, ring[(at + 1) % ring.size]))
+  }
+
+  while friendships.size < friendship_count {
+    pair = rng.sample(ring, 2)
+    _ = friendships.push_unique(Friendship(pair[0], pair[1]))
+  }
+
+  friendships
+}
+
+pub fn Season.new(edit rng: random.Rng, friendships: [Friendship]) -> Season {
+  Season {
+    friendships: copy friendships,
+    start: make_village(edit rng),
+    patches: make_patches(edit rng),
+    forecasts: arrays.filled_by(_ => make_forecast(edit rng)),
+  }
+}
+
+// Deals the houses onto a loose grid of three by three plots.
+fn make_village(edit rng: random.Rng) -> StreetPlan {
+  var plots = List.filled_by(9, plot => plot)
+  rng.shuffle(edit plots)
+  StreetPlan {
+    spots: arrays.filled_by(house => Spot {
+      x: village_edge - plots[house] / 3 * 100 - rng.below(30),
+      y: 20 + plots[house] % 3 * 85 + rng.below(18),
+    }),
+  }
+}
+
+// Spreads the patches along the route, so that none overlaps another.
+fn make_patches(edit rng: random.Rng) -> List<Patch> {
+  rough = [Ground.scree, Ground.clover, Ground.marsh]
+  var patches = List<Patch>()
+  for index in 0..patch_count {
+    patch = Patch {
+      ground: rough[rng.below(rough.size)],
+      middle: Spot { x: 420 + index * 80 + rng.below(40), y: rng.between(20, valley_width - 20) },
+      radius: rng.between(42, 68),
+    }
+
+    if not patches.any(other => other.middle.is_within(other.radius + patch.radius, patch.middle)) {
+      patches.push(patch)
+    }
+  }
+
+  patches
+}
+
+fn make_forecast(edit rng: random.Rng) -> Forecast {
+  climate = [Weather.fine, :fine, :fine, :warm, :warm, :rain, :rain, :fog, :cold]
+  Forecast {
+    weather: climate[rng.below(climate.size)],
+    whims: arrays.filled_by(_ => Whim {
+      hours: rng.between(0, 5),
+      toward: rng.between(0, valley_width),
+    }),
+  }
+}

@@ -1,0 +1,31 @@
+import ./town { elbow_room }
+
+pub fn sample_season(seed: u32) -> Season {
+  var rng = random.new(seed)
+  friendships = make_friends(edit rng)
+  Season(edit rng, friendships)
+}
+
+test "everyone has two friends or more, and no friendship is listed twice" (seed: u32) {
+  friendships = sample_season(seed).friendships
+  expect Set.of(friendships).size == friendships.size
+  expect friendships.has(Friendship(:bakery, :widower))
+  for resident in Resident.all {
+    expect friendships.count(pair => pair.includes(resident)) >= 2
+  }
+}
+
+test "the houses start in the village, with room between them" (seed: u32) {
+  spots = sample_season(seed).start.spots
+  for at, spot in spots {
+    expect spot.x <= village_edge
+    expect not spots[..at].any(other => other.is_within(elbow_room, spot))
+  }
+}
+
+test "the ground is rough inside a patch, and meadow outside" {
+  marsh = Patch { ground: :marsh, middle: Spot { x: 500, y: 100 }, radius: 50 }
+  season = Season { ..sample_season(1), patches: [marsh] }
+  expect season.ground_at(Spot { x: 550, y: 100 }) == :marsh
+  expect season.ground_at(Spot { x: 551, y: 100 }) == :meadow
+}
