@@ -1,10 +1,5 @@
+import ./samples { sample_season }
 import ./town { elbow_room }
-
-pub fn sample_season(seed: u32) -> Season {
-  var rng = random.new(seed)
-  friendships = make_friends(edit rng)
-  Season(edit rng, friendships)
-}
 
 test "everyone has two friends or more, and no friendship is listed twice" (seed: u32) {
   friendships = sample_season(seed).friendships

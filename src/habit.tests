@@ -1,0 +1,41 @@
+import arrays
+import ./town { Spot }
+
+// The houses stand in a row, 70 paces apart, from the bakery in the west to the beekeeper.
+const row = StreetPlan { spots: arrays.filled_by(house => Spot { x: house * 70, y: 0 }) }
+const friends = [Resident.beekeeper, Resident.library]
+
+fn from(me: Resident) -> Outlook {
+  Outlook { me, hour: 0, weather: :fine, now: row, last_night: row, friends }
+}
+
+test "those who are well ahead wait for the hindmost house that they can see" {
+  expect Habit.slowest.aim(from(:twins)) == :wait_for(:bakery)
+  expect Habit.slowest.aim(from(:beekeeper)) == :wait_for(:library)
+  expect Habit.slowest.aim(from(:widower)) == :follow(:bakery)
+}
+
+test "last night's neighbour is followed, even when another is nearer now" {
+  var last_night = row
+  last_night.spots[Int(Resident.twins)] = Spot { x: 0, y: 67 }
+  expect Habit.neighbour.aim(Outlook { ..from(:bakery), last_night }) == :follow(:twins)
+}
+
+test "the most missed friend is sought, among those in sight" {
+  expect Habit.missed.aim(from(:twins)) == :follow(:beekeeper)
+  expect Habit.missed.aim(from(:bakery)) == :follow(:library)
+}
+
+test "the bakery leads those who can see it" {
+  expect Habit.bread.aim(from(:bakery)) == :march
+  expect Habit.bread.aim(from(:library)) == :follow(:bakery)
+  expect Habit.bread.aim(Outlook { ..from(:library), weather: :fog }) == :march
+}
+
+test "calls on the nearest friend begin after lunch" {
+  expect Habit.lunch.aim(Outlook { ..from(:post), hour: 3 }) == :march
+  expect Habit.lunch.aim(Outlook { ..from(:post), hour: 4 }) == :follow(:library)
+}
+
+expect Habit.middle.aim(from(:post)) == :gather
+expect Habit.stay.aim(from(:post)) == :rest
