@@ -31,7 +31,7 @@ pub data Outlook {
 }
 
 // How far the slowest may fall behind before the others wait.
-const patience = 110
+const patience = 140
 const lunchtime = 4
 
 pub fn Habit.aim(self, outlook: Outlook) -> Aim {
@@ -51,7 +51,7 @@ fn keep_slowest_in_sight(outlook: Outlook) -> Aim {
   visible = Resident.all.filter(other => outlook.sees(other))
   last = visible.min_by(other => outlook.now.at(other).x) else return :march
   lead = outlook.now.at(outlook.me).x - outlook.now.at(last).x
-  if lead > patience { :wait_for(last) } else { :follow(last) }
+  if lead > patience { :wait_for(last) } else { :march }
 }
 
 fn Outlook.sees(self, other: Resident) -> Bool {

@@ -12,7 +12,7 @@ fn from(me: Resident) -> Outlook {
 test "those who are well ahead wait for the hindmost house that they can see" {
   expect Habit.slowest.aim(from(:twins)) == :wait_for(:bakery)
   expect Habit.slowest.aim(from(:beekeeper)) == :wait_for(:library)
-  expect Habit.slowest.aim(from(:widower)) == :follow(:bakery)
+  expect Habit.slowest.aim(from(:widower)) == :march
 }
 
 test "last night's neighbour is followed, even when another is nearer now" {

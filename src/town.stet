@@ -33,6 +33,9 @@ pub fn Spot.squared_distance(self, other: Spot) -> Int {
   (@x - other.x) * (@x - other.x) + (@y - other.y) * (@y - other.y)
 }
 
+// Rounded down to whole paces.
+pub fn Spot.distance(self, other: Spot) -> Int { @squared_distance(other).isqrt() }
+
 pub fn Spot.is_within(self, paces: Int, other: Spot) -> Bool {
   @squared_distance(other) <= paces * paces
 }

@@ -7,9 +7,23 @@ import ./town { Easting, Resident, Southing, Spot, StreetPlan, elbow_room, house
 // What each house aimed for during an hour, and where they all stood at the end of it.
 pub data Hour { aims: [Aim; house_count], plan: StreetPlan }
 
-// A house that follows another aims this far ahead of it, or two that followed each other would
-// never get anywhere.
-const lead = 62
+// A house that keeps company still ambles this far toward the pasture each hour, or two that
+// followed each other would never get anywhere. One that marches aims further than it can walk.
+const amble = 18
+const hurry = 40
+
+// A house that's ahead of its companion slows to this, but doesn't turn back.
+const dawdle = 4
+
+// Tortoises like to be about this far apart. They edge away from anyone who is nearer, which keeps
+// a close town from jamming.
+const comfortable = 80
+
+// The hardest that a companion draws a house, in paces an hour.
+const strongest_pull = 30
+
+// Where a house would like to be in an hour. It may be outside the valley.
+data Goal { x: Int, y: Int }
 
 // Sixteen compass points, in hundredths, rounded down so that no step is longer than a stride.
 const headings = [
@@ -88,31 +102,58 @@ fn walk_hour(
 }
 
 // Returns none if the tortoise is to stand still.
-fn goal(aim: Aim, me: Resident, plan: StreetPlan) -> Spot? {
-  match aim {
-    :rest | :wait_for(_) => none
-    :march => ahead_of(plan.at(me))
-    :wander(toward) => ahead_of(Spot { x: plan.at(me).x, y: toward })
-    :follow(other) => ahead_of(plan.at(other))
-    :gather => ahead_of(plan.middle())
+fn goal(aim: Aim, me: Resident, plan: StreetPlan) -> Goal? {
+  here = plan.at(me)
+  var wish = match aim {
+    :rest | :wait_for(_) => return none
+    :march => Goal { x: here.x + hurry, y: here.y }
+    :wander(toward) => Goal {
+      x: here.x + amble,
+      y: here.y + (toward - here.y).clamp(-amble, amble),
+    }
+    :follow(other) => amble_near(here, plan.at(other))
+    :gather => amble_near(here, plan.middle())
   }
+
+  for spot in plan.spots {
+    distance = here.distance(spot)
+    if 0 < distance < comfortable { wish.shift(spot, here, comfortable - distance) }
+  }
+
+  wish
 }
 
-// Nobody aims past the far end of the pasture.
-fn ahead_of(spot: Spot) -> Spot {
-  Spot { x: min(spot.x + lead, town.valley_length), y: spot.y }
+fn amble_near(here: Spot, companion: Spot) -> Goal {
+  var wish = Goal { x: here.x + amble, y: here.y }
+  distance = here.distance(companion)
+  if distance > comfortable {
+    wish.shift(here, companion, min(distance - comfortable, strongest_pull))
+  }
+
+  wish.x = max(wish.x, here.x + dawdle)
+  wish
 }
 
-// Takes whichever whole or half stride ends nearest to `toward` and crowds nobody, if any helps.
-fn step(me: Resident, plan: StreetPlan, toward: Spot, stride: Int) -> Spot {
+// Moves the goal by `paces`, in the direction that leads from one spot to the other.
+fn Goal.shift(edit self, from: Spot, to: Spot, paces: Int) {
+  require from != to
+
+  @x += (to.x - from.x) * paces / from.distance(to)
+  @y += (to.y - from.y) * paces / from.distance(to)
+}
+
+fn Goal.squared_distance(self, spot: Spot) -> Int { (@x - spot.x).pow(2) + (@y - spot.y).pow(2) }
+
+// Takes whichever stride, or part of one, ends nearest to `toward` and crowds nobody, if any helps.
+fn step(me: Resident, plan: StreetPlan, toward: Goal, stride: Int) -> Spot {
   from = plan.at(me)
   var best = from
-  for length in [stride, stride / 2] {
+  for length in [stride, stride * 2 / 3, stride / 3] {
     for (east, south) in headings {
       x = Easting.of(from.x + east * length / 100) else continue
       y = Southing.of(from.y + south * length / 100) else continue
       to = Spot { x, y }
-      is_nearer = to.squared_distance(toward) < best.squared_distance(toward)
+      is_nearer = toward.squared_distance(to) < toward.squared_distance(best)
       if is_nearer and has_room(me, to, plan) { best = to }
     }
   }
