@@ -44,7 +44,7 @@ pub data Season {
   start: StreetPlan,
   patches: List<Patch>,
   forecasts: [Forecast; day_count],
-}
+} where start.spots.all(spot => spot.x <= village_edge)
 
 pub fn Season.ground_at(self, spot: Spot) -> Ground {
   @patches.first_where(patch => patch.middle.is_within(patch.radius, spot))?.ground else :meadow
@@ -71,6 +71,7 @@ pub fn make_friends(edit rng: random.Rng) -> List<Friendship> {
 }
 
 pub fn Season.new(edit rng: random.Rng, friendships: [Friendship]) -> Season {
+  // allow(slow-guard): it looks at eight houses, once a match.
   Season {
     friendships: copy friendships,
     start: make_village(edit rng),

@@ -1,0 +1,96 @@
+// One town's whole season: walk, graze and have supper, until the days or the grazing run out.
+import ./habit { Habit }
+import ./season { Season, Weather, day_count, hours_per_day }
+import ./supper
+import ./town { Friendship, Resident, StreetPlan }
+import ./walk { Hour }
+
+// The winter pasture begins here.
+pub const pasture = 1300
+
+// A tortoise that ends the day behind the frost eats a bale. There are fewer bales than tortoises,
+// so a town that's wholly behind it for one night has run out.
+pub const hay_store = 6
+
+const frost_pace = 112
+
+// Days are counted from 0, and the frost reaches the edge of the pasture on the last.
+pub fn frost_line(day: Int) -> Int { pasture - (day_count - 1 - day) * frost_pace }
+
+pub fn bales_needed(dusk: StreetPlan, day: Int) -> Int {
+  claim if result <= hay_store { dusk.spots.any(spot => spot.x >= frost_line(day)) }
+
+  dusk.spots.count(spot => spot.x < frost_line(day))
+}
+
+type Hours = List<Hour> where it.size == hours_per_day
+
+pub data Day {
+  weather: Weather,
+  hours: Hours,
+  suppers: List<Friendship>,
+  hay: Int,  // The bales left that night. It's below zero if there weren't enough.
+}
+
+pub fn Day.dusk(self) -> StreetPlan { @hours[hours_per_day - 1].plan }
+
+// A journey ends early on the night that the town runs out of grazing.
+pub data Journey { habit: Habit, days: List<Day> }
+
+pub fn Journey.ran_out(self) -> Bool { @days.any(day => day.hay < 0) }
+
+pub fn Journey.score(self) -> Int { @days.sum(day => day.suppers.size) }
+
+// The suppers shared in the first `nights` nights.
+pub fn Journey.score_after(self, nights: Size) -> Int {
+  @days.first_items(nights).sum(day => day.suppers.size)
+}
+
+pub fn travel(season: Season, habit: Habit) -> Journey {
+  claim result.habit == habit and 1 <= result.days.size <= day_count
+
+  // Each night's suppers are just those of the friends who ended that day within walking distance.
+  claim every number, day in result.days {
+    day.weather == season.forecasts[number].weather
+      and day.suppers
+        == season.friendships.filter(pair => supper.can_meet(pair, day.dusk(), day.weather))
+  }
+
+  // A town that still has grazing at the end has really gone somewhere.
+  claim if not result.ran_out() {
+    result.days.size == day_count
+      and result.days[day_count - 1].dusk().spots.any(spot => spot.x >= pasture)
+  }
+
+  claim if habit == :stay { result.ran_out() }
+
+  var days = List<Day>(), dawn = season.start, hay = hay_store
+  for number in 0..day_count {
+    invariant days.size == number and 0 <= hay <= hay_store
+    invariant if number > 0 {
+      days[number - 1].dusk() == dawn and bales_needed(dawn, number - 1) <= hay_store
+    }
+
+    invariant if habit == :stay { dawn == season.start }
+
+    forecast = season.forecasts[number]
+    friends = Resident.all.map(me => friends_by_longing(me, season.friendships, days))
+    hours = walk.walk_day(season, forecast, habit, dawn, friends)
+    dusk = hours[hours_per_day - 1].plan
+    hay -= bales_needed(dusk, number)
+    suppers = supper.suppers(season.friendships, dusk, forecast.weather)
+    days.push(Day { weather: forecast.weather, hours, suppers, hay })
+    if hay < 0 { break }
+    dawn = dusk
+  }
+
+  Journey { habit, days }
+}
+
+// Puts the friend whose last supper with `me` was longest ago first.
+fn friends_by_longing(me: Resident, friendships: [Friendship], days: [Day]) -> List<Resident> {
+  mine = friendships.filter(pair => pair.includes(me))
+  by_last_supper =
+    mine.sorted_by(pair => days.find_last_where(day => day.suppers.has(pair)) else -1)
+  by_last_supper.map(pair => pair.friend_of(me))
+}

@@ -1,0 +1,41 @@
+import ./samples { sample_season }
+
+test "a town that stands still runs out within four nights, wherever it starts" (seed: u32) {
+  journey = travel(sample_season(seed), :stay)
+  expect journey.ran_out() and journey.days.size <= 4
+}
+
+test "each tortoise behind the frost eats a bale, and the journey ends when they're gone" (
+  seed: u32,
+  habit: Habit,
+) {
+  journey = travel(sample_season(seed), habit)
+  var hay = 6
+  for number, day in journey.days {
+    expect hay >= 0
+    for spot in day.dusk().spots {
+      if spot.x < 68 + 112 * number { hay -= 1 }
+    }
+
+    expect day.hay == hay
+  }
+
+  expect journey.ran_out() == (hay < 0)
+  expect hay < 0 or journey.days.size == 12
+}
+
+test "each day starts where the last one stopped" (seed: u32, habit: Habit) {
+  season = sample_season(seed)
+  var before = season.start
+  for day in travel(season, habit).days {
+    for me in Resident.all { expect day.hours[0].plan.at(me).is_within(35, before.at(me)) }
+    before = day.dusk()
+  }
+}
+
+test "a friend who has never come to supper is missed most" {
+  day = travel(sample_season(1), :middle).days[0]
+  friendships = [Resident.twins, :post, :library].map(friend => Friendship(:bakery, friend))
+  days = [Day { ..day, suppers: [friendships[1]] }, Day { ..day, suppers: [friendships[0]] }]
+  expect friends_by_longing(:bakery, friendships, days) == [:library, :post, :twins]
+}
