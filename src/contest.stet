@@ -1,0 +1,87 @@
+// A match between two habits, and who won it.
+import ./habit { Habit }
+import ./journey { Journey, travel }
+import ./season { Season, day_count }
+
+// The sides are named for the pencils that they're drawn in.
+pub type Side = blue | red
+
+pub fn Side.rival(self) -> Side {
+  if self == :blue { :red } else { :blue }
+}
+
+pub type Match { pub readonly season: Season, blue: Journey, red: Journey }
+  // Both towns travelled through the same season, and only their habits differ.
+  claim @blue == travel(@season, @blue.habit) and @red == travel(@season, @red.habit)
+  claim every side: Side {
+    if @habit(side) == :stay { @journey(side).ran_out() }
+  }
+
+pub fn play(take season: Season, blue: Habit, red: Habit) -> Match {
+  claim result.habit(:blue) == blue and result.habit(:red) == red
+
+  Match { blue: travel(season, blue), red: travel(season, red), season }
+}
+
+pub fn Match.journey(self, side: Side) -> read Journey {
+  if side == :blue { @blue } else { @red }
+}
+
+pub fn Match.habit(self, side: Side) -> Habit { @journey(side).habit }
+
+// The number of days until both towns had finished or run out.
+pub fn Match.length(self) -> Size { max(@blue.days.size, @red.days.size) }
+
+pub type Outcome = won | drew | lost
+
+// A town that ran out of grazing loses, even if the other did too.
+pub fn Match.outcome(self, side: Side) -> Outcome {
+  spec mine = @journey(side)
+  spec theirs = @journey(side.rival())
+  claim (result == :won)
+    == (not mine.ran_out() and (theirs.ran_out() or mine.score() > theirs.score()))
+  claim (result == :drew)
+    == (not mine.ran_out() and not theirs.ran_out() and mine.score() == theirs.score())
+
+  // Standing still never earns anything.
+  claim if @habit(side) == :stay { result == :lost }
+
+  if @journey(side).ran_out() { return :lost }
+  if @journey(side.rival()).ran_out() { return :won }
+  lead = @lead(side)
+  if lead > 0 { :won } else if lead == 0 { :drew } else { :lost }
+}
+
+pub fn Match.winner(self) -> Side? { Side.all.first_where(side => @outcome(side) == :won) }
+
+fn Match.lead(self, side: Side) -> Int { @journey(side).score() - @journey(side.rival()).score() }
+
+// How far this was from a dead heat between two towns that both finished. Less is closer.
+pub fn Match.gap(self) -> (Int, Int) {
+  (Int(@blue.ran_out()) + Int(@red.ran_out()), @lead(:blue).abs())
+}
+
+// How far apart the scores were, added up over every night.
+pub fn Match.running_gap(self) -> Int {
+  var total = 0
+  for nights in 1..=day_count {
+    total += (@blue.score_after(nights) - @red.score_after(nights)).abs()
+  }
+
+  total
+}
+
+pub fn Match.verdict(self) -> Text {
+  side = @winner() else {
+    if @blue.ran_out() { return "Both towns run out of grazing, and nobody wins." }
+    return "A dead heat, at {@blue.score().with_noun("supper", "suppers")} each."
+  }
+
+  loser = @journey(side.rival())
+  if loser.ran_out() {
+    return "“{@habit(side).title}” wins, as the other town runs out of grazing."
+  }
+
+  suppers = @journey(side).score().with_noun("supper", "suppers")
+  "“{@habit(side).title}” wins, by {suppers} to {loser.score()}."
+}
