@@ -1,0 +1,59 @@
+// Every pairing of habits, the standings, and the match that's worth replaying.
+import random
+import ./contest { Match, Outcome, Side }
+import ./habit { Habit }
+import ./season { Season }
+
+// The town keeps its friendships all through, and each match has its own ground and weather.
+pub fn play_all(seed: u64) -> List<Match> {
+  var rng = random.new(seed)
+  friendships = season.make_friends(edit rng)
+  var matches = List<Match>()
+  for at, blue in Habit.all {
+    for red in Habit.all[at + 1..] {
+      matches.push(contest.play(Season(edit rng, friendships), blue, red))
+    }
+  }
+
+  matches
+}
+
+// Of matches that end equally close, this picks the one that was closest along the way.
+pub fn closest(matches: [Match]) -> read Match {
+  require not matches.is_empty()
+  claim matches.has(result)
+  claim every other in matches { result.gap() <= other.gap() }
+
+  matches.min_by(game => (game.gap(), game.running_gap())) else panic("there's at least one match")
+}
+
+pub data Standing { habit: Habit, won: Int, drew: Int, lost: Int, ran_out: Int, suppers: Int }
+
+pub fn Standing.points(self) -> Int { 2 * @won + @drew }
+
+// The best comes first: by points, and then by suppers.
+pub fn standings(matches: [Match]) -> List<Standing> {
+  rows = Habit.all.map(habit => standing(habit, matches))
+  rows.sorted_by(row => (-row.points(), -row.suppers))
+}
+
+fn standing(habit: Habit, matches: [Match]) -> Standing {
+  claim if habit == :stay { result.won == 0 and result.drew == 0 }
+
+  var row = Standing { habit, won: 0, drew: 0, lost: 0, ran_out: 0, suppers: 0 }
+  for game in matches {
+    for side in Side.all {
+      if game.habit(side) != habit { continue }
+      match game.outcome(side) {
+        :won => row.won += 1
+        :drew => row.drew += 1
+        :lost => row.lost += 1
+      }
+
+      if game.journey(side).ran_out() { row.ran_out += 1 }
+      row.suppers += game.journey(side).score()
+    }
+  }
+
+  row
+}

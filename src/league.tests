@@ -1,0 +1,40 @@
+import ./samples { sample_season }
+
+test "every two habits meet once, in a town with the same friendships" {
+  matches = play_all(each(u64(0), u64.max_value()))
+  expect matches.size == 21
+  for one in Habit.all {
+    for other in Habit.all {
+      meetings = matches.count(game => game.habit(:blue) == one and game.habit(:red) == other)
+      expect meetings == if Int(one) < Int(other) { 1 } else { 0 }
+    }
+  }
+
+  expect matches.all(game => game.season.friendships == matches[0].season.friendships)
+}
+
+test "the standings add up, in order, and standing still comes last" {
+  matches = play_all(u64(each(0..8)))
+  rows = standings(matches)
+  expect rows.all(row => row.won + row.drew + row.lost == 6 and row.ran_out <= row.lost)
+  expect rows.sum(row => row.won) == matches.count(game => game.winner() is not none)
+  expect rows.sum(row => row.suppers)
+    == matches.sum(game => game.journey(:blue).score() + game.journey(:red).score())
+  expect rows.map(row => (-2 * row.won - row.drew, -row.suppers)).is_sorted()
+  expect rows[6].habit == :stay and rows[6].ran_out == 6
+}
+
+test "two towns that tie by standing still aren't a close match" {
+  season = sample_season(1)
+  matches = [contest.play(season, :stay, :stay), contest.play(season, :neighbour, :middle)]
+  expect closest(matches).habit(:red) == :middle
+}
+
+test "no finished match ends closer than the closest" {
+  matches = play_all(u64(each(0..8)))
+  finished = matches.filter(game => Side.all.all(side => not game.journey(side).ran_out()))
+  margins = finished.map(game => (game.journey(:blue).score() - game.journey(:red).score()).abs())
+  best = closest(matches)
+  expect finished.has(best)
+  expect margins.min() == (best.journey(:blue).score() - best.journey(:red).score()).abs()
+}

@@ -1,0 +1,27 @@
+// These tests run the real main on a simulated machine.
+import server/scenarios { run_command }
+
+fn with_tool(scene: fn()) { scenarios.run(main, autostart: false, scene) }
+
+test "it prints every match, the standings and the closest" with scenarios {
+  with_tool(() => {
+    run = run_command("")
+    expect run.exit_code == 0 and run.stderr == ""
+    expect run.stdout.count("  v  ") == 21
+    expect run.stdout.contains("Points") and run.stdout.contains("The closest match")
+  })
+}
+
+test "a seed always gives the same season, and another gives another" with scenarios {
+  with_tool(() => {
+    expect run_command("--seed 1") == run_command("")
+    expect run_command("--seed 2").stdout != run_command("").stdout
+  })
+}
+
+test "a seed that isn't a whole number from 0 up is refused" with scenarios {
+  with_tool(() => {
+    run = run_command("--seed {each("-1", "x", "18446744073709551616")}")
+    expect run.exit_code == 2 and run.stdout == ""
+  })
+}

@@ -1,0 +1,36 @@
+// What the command prints.
+import unicode { Align }
+import ./contest { Match, Side }
+import ./league { Standing }
+
+pub fn results(matches: [Match]) -> Text {
+  rows: List<List<Text>> = matches.map(game => [
+    Text(game.habit(:blue).title),
+    score(game, :blue),
+    "v",
+    score(game, :red),
+    Text(game.habit(:red).title),
+  ])
+  unicode.format_table(rows, [Align.left, :right, :left, :left])
+    + "* ran out of grazing, and so lost\n"
+}
+
+fn score(game: Match, side: Side) -> Text {
+  journey = game.journey(side)
+  if journey.ran_out() { "{journey.score()}*" } else { "{journey.score()}" }
+}
+
+pub fn standings(rows: [Standing]) -> Text {
+  var cells: List<List<Text>> = [["Habit", "Won", "Drew", "Lost", "Ran out", "Suppers", "Points"]]
+  for row in rows {
+    numbers = [row.won, row.drew, row.lost, row.ran_out, row.suppers, row.points()]
+    cells.push([Text(row.habit.title)] + numbers.map(number => "{number}"))
+  }
+
+  unicode.format_table(cells, [Align.left, :right, :right, :right, :right, :right, :right])
+}
+
+pub fn closest(game: Match) -> Text {
+  "The closest match: “{game.habit(:blue).title}” (blue) v “{game.habit(:red).title}” (red)\n"
+    + "{game.verdict()}\n"
+}
