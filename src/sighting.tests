@@ -1,0 +1,110 @@
+import arrays
+import ./habit { Aim }
+import ./samples { sample_season }
+import ./season { Patch, Weather }
+import ./town { Spot }
+import ./walk { Hour }
+
+const pair = Friendship(:bakery, :widower)
+
+// The houses stand well apart along the north side, ahead of the frost for the first few days.
+const row = StreetPlan { spots: arrays.filled_by(house => Spot { x: 1200 - house * 125, y: 0 }) }
+
+// A day on which every house stands at `plan`, and the bakery aims for `aim` for some hours.
+fn day_at(plan: StreetPlan, aim: Aim = :rest, hours: Int = 0) -> Day {
+  Day {
+    weather: :fine,
+    hours: List.filled_by(hours_per_day, hour => Hour {
+      aims: arrays.filled_by(house => if house == 0 and hour < hours { aim } else { Aim.rest }),
+      plan,
+    }),
+    suppers: [],
+    hay: 6,
+  }
+}
+
+fn bakery_at(x: Int, y: Int) -> StreetPlan {
+  var plan = row
+  plan.spots[0] = Spot { x, y }
+  plan
+}
+
+// One day for each letter: "s" if the bakery had supper with the widower, and "-" if not.
+fn nights(pattern: Str) -> List<Day> {
+  pattern.bytes.map(night => Day { ..day_at(row), suppers: if night == 's' { [pair] } else { [] } })
+}
+
+// All that could be said of the last of these days, if it has `words` in it.
+fn said(days: [Day], words: Str, rival: (Int, Int) = (0, 0)) -> List<Text> {
+  marsh = Patch { ground: :marsh, middle: Spot { x: 1200, y: 200 }, radius: 20 }
+  season = Season { ..sample_season(1), friendships: [pair], patches: [marsh] }
+  scene = Scene { season, days, rival_score_before: rival.0, rival_score: rival.1 }
+  scene.sightings().map(sighting => sighting.sentence()).filter(line => line.contains(words))
+}
+
+test "waiting takes two hours of standing still, and 'again' takes an earlier day of it" {
+  still = day_at(row)
+  waiting = day_at(row, :wait_for(:widower), 2)
+  expect said([still, day_at(row, :wait_for(:widower), 1)], "waited") == []
+  expect said([day_at(bakery_at(1190, 0)), waiting], "waited") == []
+  expect said([still, waiting], "waited") == ["Bakery waited for the widower."]
+  expect said([still, waiting, still, waiting], "again") == ["Bakery waited for the widower again."]
+  expect said([still, day_at(row, :wait_for(:twins), 2), waiting], "again") == []
+}
+
+test "how the day's walk went" {
+  expect said([day_at(row, :follow(:twins), 4)], "steered") == []
+  expect said([day_at(row, :follow(:twins), 5)], "steered")
+    == ["Bakery steered by the twins most of the day."]
+  expect said([day_at(row), day_at(bakery_at(1200, 60), :wander(90), 3)], "ideas") == []
+  expect said([day_at(row), day_at(bakery_at(1200, 60), :wander(90), 4)], "ideas")
+    == ["Crumpet had ideas, and took the bakery south all morning."]
+  expect said([day_at(bakery_at(1200, 200))], "hours") == ["Bakery spent eight hours in the marsh."]
+}
+
+test "only the first house into the pasture is announced" {
+  there = day_at(bakery_at(pasture, 0))
+  expect said([day_at(bakery_at(pasture - 1, 0))], "pasture") == []
+  expect said([there], "pasture") == ["Bakery slept in the winter pasture before anyone else."]
+  expect said([there, day_at(row), there], "pasture") == []
+}
+
+test "runs of nights are counted exactly" {
+  expect said(nights("s-sss"), "dined")
+    == ["Bakery and the widower have dined three nights running."]
+  expect said(nights("s----s"), "dined")
+    == ["Bakery and the widower dined after four nights apart."]
+  expect said(nights("---s"), "Bakery and") == ["Bakery and the widower had their first supper."]
+  expect said(nights("-s--"), "for the bakery")
+    == ["No company for the bakery, two nights running."]
+  expect said(nights("---s"), "for the bakery") == []
+}
+
+test "a supper that nearly happened" {
+  expect said([day_at(bakery_at(1196, 0))], "missed")
+    == ["Bakery and the widower missed supper by one pace."]
+  expect said([day_at(bakery_at(1195, 0))], "missed") == []
+  expect said([Day { ..day_at(bakery_at(1195, 0)), weather: :rain }], "rain")
+    == ["Only the rain kept the bakery from the widower."]
+  expect said([Day { ..day_at(bakery_at(1196, 0)), weather: :rain }], "rain") == []
+}
+
+test "the town as a whole" {
+  expect said(nights("s"), "counted") == ["I counted one supper."]
+  expect said(nights("s"), "Nobody") == []
+  everyone = Resident.all[1..].map(friend => Friendship(:bakery, friend))
+  feast = Day { ..day_at(row), suppers: everyone }
+  expect said([feast], "Nobody") == ["Nobody ate alone."]
+  expect said([day_at(row), feast], "lead", rival: (1, 6)) == ["Into the lead, 7 suppers to 6."]
+  expect said([day_at(row), feast], "lead", rival: (1, 7)) == []
+  expect said([feast, feast], "lead", rival: (1, 6)) == []
+}
+
+test "hay and its end" {
+  behind = day_at(bakery_at(0, 0))
+  expect said([Day { ..behind, hay: 0 }], "Frost")
+    == ["Frost caught one house. Hay left: no bales."]
+  expect said([Day { ..behind, hay: 0 }], "run out") == []
+  expect said([Day { ..behind, hay: -1 }], "Frost") == []
+  expect said([Day { ..behind, hay: -1 }], "run out") == ["The grazing has run out."]
+}
