@@ -1,5 +1,6 @@
 import cli
 import ./league
+import ./notebook
 import ./report
 
 // Plays every pairing of herding habits, and prints the standings and the closest match.
@@ -14,7 +15,8 @@ fn main() -> u8 {
   matches = league.play_all(options.seed)
   standings = league.standings(matches)
   closest = league.closest(matches)
-  sections = [report.results(matches), report.standings(standings), report.closest(closest)]
+  book = notebook.write(closest)
+  sections = [report.results(matches), report.standings(standings), report.closest(closest, book)]
   Console.print(sections.join("\n").trim_end())
   0
 }

@@ -7,7 +7,7 @@ test "it prints every match, the standings and the closest" with scenarios {
   with_tool(() => {
     run = run_command("")
     expect run.exit_code == 0 and run.stderr == ""
-    expect run.stdout.count("  v  ") == 21
+    expect run.stdout.count("  v  ") == 21 and run.stdout.count("  Day ") == 12
     expect run.stdout.contains("Points") and run.stdout.contains("The closest match")
   })
 }

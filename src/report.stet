@@ -2,6 +2,7 @@
 import unicode { Align }
 import ./contest { Match, Side }
 import ./league { Standing }
+import ./notebook { Notebook }
 
 pub fn results(matches: [Match]) -> Text {
   rows: List<List<Text>> = matches.map(game => [
@@ -30,7 +31,9 @@ pub fn standings(rows: [Standing]) -> Text {
   unicode.format_table(cells, [Align.left, :right, :right, :right, :right, :right, :right])
 }
 
-pub fn closest(game: Match) -> Text {
+pub fn closest(game: Match, book: Notebook) -> Text {
+  rows: List<List<Text>> = book.notes.map(note => ["  {note.side}", book.words(note)])
   "The closest match: “{game.habit(:blue).title}” (blue) v “{game.habit(:red).title}” (red)\n"
-    + "{game.verdict()}\n"
+    + unicode.format_table(rows, [])
+    + "{game.verdict()} {book.last_word(game)}\n"
 }

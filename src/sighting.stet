@@ -169,7 +169,7 @@ pub fn Sighting.sentence(self) -> Text {
     :bogged(who, ground, hours) => "{who.subject} spent {in_words(hours)} hours in the {ground}."
     :arrived(who) => "{who.subject} slept in the winter pasture before anyone else."
     :alone(who, nights) => "No company for {who.called}, {in_words(nights)} nights running."
-    :first_supper(pair) => "{both(pair)} had their first supper."
+    :first_supper(pair) => "{both(pair)} had their first supper together."
     :reunion(pair, nights) => "{both(pair)} dined after {in_words(nights)} nights apart."
     :streak(pair, nights) => "{both(pair)} have dined {in_words(nights)} nights running."
     :near_miss(pair, paces) => "{both(pair)} missed supper by {counted(paces, "pace")}."

@@ -74,7 +74,8 @@ test "runs of nights are counted exactly" {
     == ["Bakery and the widower have dined three nights running."]
   expect said(nights("s----s"), "dined")
     == ["Bakery and the widower dined after four nights apart."]
-  expect said(nights("---s"), "Bakery and") == ["Bakery and the widower had their first supper."]
+  expect said(nights("---s"), "Bakery and")
+    == ["Bakery and the widower had their first supper together."]
   expect said(nights("-s--"), "for the bakery")
     == ["No company for the bakery, two nights running."]
   expect said(nights("---s"), "for the bakery") == []

@@ -1,0 +1,64 @@
+import ./habit { Habit }
+import ./league
+import ./samples { sample_season }
+
+test "any match gets a true note for each day, and running out is never passed over" (
+  seed: u32,
+  blue: Habit,
+  red: Habit,
+) {
+  game = contest.play(sample_season(seed), blue, red)
+  book = write(game)
+  expect book.notes.map(note => Int(note.day)) == List.filled_by(game.length(), day => day)
+  for note in book.notes {
+    expect scene(game, note.side, note.day).happened(note.sighting)
+    expect book.words(note).contains(note.sighting.sentence())
+  }
+
+  for side in Side.all {
+    journey = game.journey(side)
+    if journey.ran_out() {
+      expect book.notes[journey.days.size - 1].sighting == :ran_out
+    }
+  }
+}
+
+test "a note about the lead gives both towns' real scores" {
+  var leads = 0
+  for seed in 0..10 {
+    game = contest.play(sample_season(u32(seed)), :slowest, :middle)
+    for note in write(game).notes {
+      :took_lead(score, rival_score) = note.sighting else continue
+      totals = [note.side, note.side.rival()].map(side => {
+        game.journey(side).days.first_items(note.day + 1).sum(day => day.suppers.size)
+      })
+
+      expect totals == [score, rival_score]
+      leads += 1
+    }
+  }
+
+  expect leads > 0
+}
+
+test "she begins with bare facts, and ends with opinions" {
+  book = Notebook { favourite: :blue, notes: [] }
+  note = Note { day: 0, side: :blue, sighting: :waited_again(:bakery, :widower) }
+  expect book.words(note) == "Day one. Bakery waited for the widower again."
+  expect book.words(Note { ..note, day: 8 })
+    == "Day nine. Bakery waited for the widower again. How nice."
+  expect book.words(Note { ..note, day: 10 }).ends_with("Oh, my darlings.")
+  expect book.words(Note { ..note, day: 10, side: :red }).ends_with("Vulgar.")
+}
+
+test "her notes are varied, and turn more and more to her favourite" {
+  var early = 0, late = 0
+  for seed in 0..12 {
+    book = write(league.closest(league.play_all(u64(seed))))
+    expect Set.of(book.notes.map(note => about(note.sighting).0)).size >= 7
+    early += book.notes.first_items(3).count(note => note.side == book.favourite)
+    late += book.notes.last_items(3).count(note => note.side == book.favourite)
+  }
+
+  expect late > early
+}
