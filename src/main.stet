@@ -1,14 +1,17 @@
 import cli
+import io
 import ./league
 import ./notebook
+import ./page
 import ./report
 
-// Plays every pairing of herding habits, and prints the standings and the closest match.
+// Plays every pairing of herding habits, prints the standings, and draws the closest match.
 data Options {
-  seed: u64 = 1,  // chooses the friendships, the ground and the weather
+  seed: u64 = 1,   // chooses the friendships, the ground and the weather
+  out: cli.File?,  // where to save the picture (default: supper.svg)
 }
 
-Options is cli.Cli { seed as "-s --seed" }
+Options is cli.Cli { seed as "-s --seed", out as "-o --out" }
 
 fn main() -> u8 {
   options = cli.read<Options>("supper") catch e { return cli.report(e) }
@@ -16,7 +19,12 @@ fn main() -> u8 {
   standings = league.standings(matches)
   closest = league.closest(matches)
   book = notebook.write(closest)
+
+  path: Path = if options.out is some(file) { file.path() } else { "supper.svg" }
+  io.save(path, page.draw(closest)) catch e { return io.report(1, "supper: {e}") }
+
   sections = [report.results(matches), report.standings(standings), report.closest(closest, book)]
-  Console.print(sections.join("\n").trim_end())
+  Console.print(sections.join("\n"))
+  Console.print("The replay is in {options.out?.text() else "supper.svg"}.")
   0
 }

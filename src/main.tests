@@ -1,5 +1,5 @@
 // These tests run the real main on a simulated machine.
-import server/scenarios { run_command }
+import server/scenarios { CommandResult, read_file, run_command }
 
 fn with_tool(scene: fn()) { scenarios.run(main, autostart: false, scene) }
 
@@ -23,5 +23,24 @@ test "a seed that isn't a whole number from 0 up is refused" with scenarios {
   with_tool(() => {
     run = run_command("--seed {each("-1", "x", "18446744073709551616")}")
     expect run.exit_code == 2 and run.stdout == ""
+  })
+}
+
+test "the picture is saved in supper.svg, or where it's asked for" with scenarios {
+  with_tool(() => {
+    expect run_command("-o other.svg").stdout.ends_with("The replay is in other.svg.\n")
+    expect read_file("supper.svg") is none
+    expect run_command("").exit_code == 0
+    expect read_file("supper.svg") is some(picture) and picture.starts_with("<svg ")
+    expect read_file("supper.svg") == read_file("other.svg")
+  })
+}
+
+test "a picture that can't be saved is reported, and nothing is printed" with scenarios {
+  with_tool(() => {
+    expect run_command("-o nowhere/a.svg") == CommandResult {
+      exit_code: 1,
+      stderr: "supper: \"nowhere/a.svg\": no such file or folder\n",
+    }
   })
 }

@@ -1,0 +1,51 @@
+// Draws the valley, in paces. Both sheets use this one drawing.
+import markup
+import math { tau }
+import random
+import ./journey { pasture }
+import ./season { Patch, Season }
+import ./town
+
+// The paper goes on well past the valley, for when a scattered town has to be seen from far off.
+pub const overhang = 1500
+
+pub fn draw(season: Season) -> Html {
+  far = town.valley_length + 2 * overhang
+  """
+    <g id="ground" class="pencil faint">
+    <rect x="{-overhang}" y="{-overhang}" width="{far}" height="{far}" fill="url(#graph)" stroke="none"/>
+    <rect x="{pasture}" y="{-overhang}" width="{far}" height="{far}" fill="url(#grass)" stroke="none"/>
+    <path d="M{pasture} {-overhang}v{far}" stroke="#668a40" stroke-dasharray="9 4 2 4"/>
+    <text x="{pasture + 10}" y="-30" font-size="14" color="#5b7c38">winter pasture</text>
+    {season.patches.map(patch => draw_patch(patch))}
+    </g>
+    """
+}
+
+// The outline goes round twice, and never quite the same way, as a hand would draw it.
+fn draw_patch(patch: Patch) -> Html {
+  var hand = random.new(patch.middle.x)
+  first = outline(patch, edit hand)
+  second = outline(patch, edit hand)
+  paint = "url(#{patch.ground})"
+  """
+    <polygon points="{first}" fill="{paint}" stroke-width=".7" opacity=".75"/>
+    <polygon points="{second}" stroke-width=".5" opacity=".4"/>
+    <text class="label" x="{patch.middle.x}" y="{patch.middle.y + 3}">{patch.ground.name}</text>
+    """
+}
+
+fn outline(patch: Patch, edit hand: random.Rng) -> Text {
+  corners = 40
+  three_lobes = hand.float() * tau
+  five_lobes = hand.float() * tau
+  points = List.filled_by(corners, corner => {
+    angle = tau * F64(corner) / F64(corners)
+    wobble = 2.0 * (3.0 * angle + three_lobes).sin() + 1.5 * (5.0 * angle + five_lobes).sin()
+    x = F64(patch.middle.x) + (F64(patch.radius) + wobble) * angle.cos()
+    y = F64(patch.middle.y) + (F64(patch.radius) + wobble) * angle.sin()
+    "{x.to_fixed(1)},{y.to_fixed(1)}"
+  })
+
+  points.join(" ")
+}
