@@ -8,6 +8,7 @@
   .pane { fill: url(#lamp); stroke-width: .8 }
   .door { fill: #8d7c62; stroke-width: .8 }
   .fine { fill: none; stroke-width: .6 }
+  .first-try { opacity: .3; transform: translate(-1.6px, -.4px) rotate(1deg) }
   .label { font-size: 10.5px; text-anchor: middle; stroke: #faf5e6; stroke-width: 2.5; paint-order: stroke }
 </style>
 
@@ -20,6 +21,9 @@
 </pattern>
 <pattern id="red" width="2.6" height="9" patternUnits="userSpaceOnUse" patternTransform="rotate(35)">
   <path d="M0 0h3v9H0z" fill="#f6e0d5"/><path d="M1.3 0v9" stroke="#bd4f42" stroke-width="1.2"/>
+</pattern>
+<pattern id="olive" width="2.2" height="9" patternUnits="userSpaceOnUse" patternTransform="rotate(50)">
+  <path d="M0 0h3v9H0z" fill="#e6e1bd"/><path d="M1.1 0v9" stroke="#999659" stroke-width=".8"/>
 </pattern>
 <pattern id="marsh" width="34" height="26" patternUnits="userSpaceOnUse">
   <path d="M0 0h34v26H0z" fill="#6f9fa0" opacity=".2"/>
@@ -43,6 +47,11 @@
 </pattern>
 
 <!-- A tortoise stands on (0, 0), and faces east. A house's roof takes the fill of whatever uses it. -->
+<path id="shadow" class="fine" d="M-24 1l5-3-2 4 7-4-2 4 7-4-2 4 7-4-2 4 7-4-2 4 7-4-2 4 7-4-2 4 7-4-2 4 7-4-1 3" opacity=".5"/>
+<g id="waiting">
+  <path class="wall" d="M22-28l1-5q-4-1-4-5 0-6 11-6t11 6q0 6-14 5.5z" stroke-width=".7"/>
+  <path d="M25-38h.1M30-38h.1M35-38h.1" stroke-width="2"/>
+</g>
 <path id="near-legs" d="M-17-8l-1.5 8h7l1-8M9-8l.5 8h7l-1-8" fill="#d9d2a9"/>
 <path id="far-legs" d="M-11-8l-.5 7h6l.5-7M3-8v7h6V-8" fill="#b9b389"/>
 <g id="head">
@@ -51,7 +60,7 @@
 </g>
 <g id="shell">
   <path d="M-21-8l-6 2.5 7 .5" fill="#d9d2a9"/>
-  <path d="M-22-6q1-15 14-17h15q13 2 15 17-22 3.5-44 0z" fill="#c3bd86"/>
+  <path d="M-22-6q1-15 14-17h15q13 2 15 17-22 3.5-44 0z" fill="url(#olive)"/>
   <path class="fine" d="M-21-9.5q21 3 42 0M-14-9l2-6-4-3M-12-15h7l2.5 7M-5-15l3-5M14-9l-2-6 4-3M12-15H5L2.5-8M5-15l-3-5M-23.5-5q0-14 12-18.5"/>
 </g>
 

@@ -1,7 +1,10 @@
-// One town's sheet of graph paper, as it looks on the last night.
+// One town's sheet of graph paper, and the camera that follows the town across it.
 import markup
 import ./contest { Match, Side }
-import ./journey { Journey }
+import ./ground
+import ./house
+import ./journey { Journey, frost_line }
+import ./timeline { Track, dawn, dusk, hour_start }
 import ./town { Resident, Spot }
 
 pub const width = 943
@@ -16,19 +19,46 @@ const view_middle = 110
 const border = 60
 
 pub fn draw(game: Match, side: Side) -> Html {
-  journey = game.journey(side)
-  dusk = journey.days[journey.days.size - 1].dusk()
-  view = frame(dusk.spots).map(number => "{number}").join(" ")
+  view = camera(game, side)
   """
     <g class="{side.name}">
-    <text y="-12" font-size="22">{journey.habit.title}</text>
-    <svg id="{side.name}-sheet" width="{width}" height="{height}" viewBox="{view}" preserveAspectRatio="xMidYMid slice">
+    <text y="-12" font-size="22">{game.habit(side).title}</text>
+    <svg id="{side.name}-sheet" width="{width}" height="{height}" viewBox="{view.final()}" preserveAspectRatio="xMidYMid slice">
+    {view.animate("viewBox")}
     <use href="#ground"/>
-    {Resident.all.map(who => house(journey, side, who))}
+    {frost(game.journey(side))}
+    {Resident.all.map(who => house.draw(game, side, who))}
     </svg>
     <rect class="pencil" width="{width}" height="{height}" opacity=".6"/>
     </g>
     """
+}
+
+// The paper lies still while the town walks across it, and slides along each dawn.
+fn camera(game: Match, side: Side) -> Track {
+  var view = Track(days_frame(game, side, 0))
+  for day in 1..game.journey(side).days.size {
+    view.glide(dawn(day), hour_start(day, 0), days_frame(game, side, day))
+  }
+
+  view
+}
+
+// While both towns fit in one frame, both sheets use it, so that they're easy to compare.
+fn days_frame(game: Match, side: Side, day: Int) -> List<Int> {
+  mine = spots_visited(game, side, day)
+  both = frame(mine + spots_visited(game, side.rival(), day))
+  if both[2] == view_width { both } else { frame(mine) }
+}
+
+fn spots_visited(game: Match, side: Side, day: Int) -> List<Spot> {
+  days = game.journey(side).days
+  if day >= days.size { return [] }
+  morning = if day == 0 { game.season.start } else { days[day - 1].dusk() }
+  var spots = List<Spot>()
+  spots.extend(morning.spots)
+  for hour in days[day].hours { spots.extend(hour.plan.spots) }
+  spots
 }
 
 // The viewBox that shows all of these spots.
@@ -41,16 +71,18 @@ fn frame(spots: [Spot]) -> List<Int> {
   [(west + east - across) / 2, view_middle - down / 2, across, down]
 }
 
-fn house(journey: Journey, side: Side, who: Resident) -> Html {
-  spot = journey.days[journey.days.size - 1].dusk().at(who)
-  roof = "url(#{side})"
+fn frost(trip: Journey) -> Html {
+  var edge = Track([frost_line(-1), 0])
+  for day in 0..trip.days.size {
+    edge.glide(hour_start(day, 0), dusk(day), [frost_line(day), 0])
+  }
+
+  reach = 2 * ground.overhang
   """
-    <g class="pencil" data-house="{who}" transform="translate({spot.x} {spot.y})">
-    <g transform="translate(0 20)">
-    <use href="#far-legs"/><use href="#near-legs"/><use href="#head"/>
-    <use href="#shell"/><use href="#{who}" fill="{roof}"/>
-    <text class="label" y="11">{who.called.trim_prefix("the ")}</text>
-    </g>
+    <g data-frost="" transform="translate({edge.final()})">{edge.animate_transform("translate")}
+    <rect x="{-reach}" y="{-ground.overhang}" width="{reach}" height="{reach}" fill="url(#frost)"/>
+    <path d="M0 {-ground.overhang}v{reach}" stroke="#6f98bb" stroke-dasharray="14 2 5 3"/>
+    <text x="-8" y="-30" font-size="14" text-anchor="end" color="#557fa3">frost</text>
     </g>
     """
 }
