@@ -9,6 +9,8 @@
   .door { fill: #8d7c62; stroke-width: .8 }
   .fine { fill: none; stroke-width: .6 }
   .first-try { opacity: .3; transform: translate(-1.6px, -.4px) rotate(1deg) }
+  .trail { fill: none; stroke: #e07b00; stroke-width: 3.1; stroke-linecap: round; stroke-dasharray: 0 5.5; marker-end: url(#lantern) }
+  .lane { fill: none; stroke: #9a6a2a; stroke-width: 1.6; stroke-linecap: round; stroke-dasharray: 0 5.5 }
   .label { font-size: 10.5px; text-anchor: middle; stroke: #faf5e6; stroke-width: 2.5; paint-order: stroke }
 </style>
 
@@ -45,6 +47,28 @@
   <path d="M0 0h56v56H0z" fill="#d5e6f2" opacity=".6"/>
   <path d="M14 9v10M9.7 11.5l8.6 5M9.7 16.5l8.6-5M42 39v6M39.4 40.5l5.2 3M39.4 43.5l5.2-3M30 28l14-14M2 50l14-14" stroke="#8fb2d0" stroke-width=".7" stroke-linecap="round"/>
 </pattern>
+
+<pattern id="rain" width="64" height="70" patternUnits="userSpaceOnUse">
+  <path d="M14 4l-5 15M46 22l-6 17M26 46l-4 13M60 54l-3 9" stroke="#55708c" stroke-width=".8" stroke-linecap="round" opacity=".6"/>
+  <animateTransform attributeName="patternTransform" type="translate" from="0 0" to="-64 210" dur="2.5s" repeatCount="indefinite"/>
+</pattern>
+<pattern id="fog" width="260" height="92" patternUnits="userSpaceOnUse">
+  <path d="M0 0h260v92H0z" fill="#fff" opacity=".36"/>
+  <path d="M10 20q20-7 40 0t40 0 40 0M30 27q20-7 40 0t40 0M135 64q20-7 40 0t40 0 35 0M160 71q20-7 40 0" fill="none" stroke="#8d8d8d" stroke-width=".8" opacity=".6"/>
+</pattern>
+<pattern id="cold" width="113" height="97" patternUnits="userSpaceOnUse">
+  <path d="M0 0h113v97H0z" fill="#bcd4ea" opacity=".14"/>
+  <g fill="#fff" stroke="#7d9fbf" stroke-width=".6"><circle cx="20" cy="18" r="1.8"/><circle cx="78" cy="44" r="2.2"/><circle cx="43" cy="79" r="1.5"/></g>
+  <animateTransform attributeName="patternTransform" type="translate" from="0 0" to="113 194" dur="12s" repeatCount="indefinite"/>
+</pattern>
+<radialGradient id="warm" cx=".95" cy="0" r=".8"><stop stop-color="#ffcf4d" stop-opacity=".4"/><stop offset="1" stop-color="#ffcf4d" stop-opacity="0"/></radialGradient>
+
+<radialGradient id="lamplight"><stop offset=".3" stop-color="#ffd75e" stop-opacity=".85"/><stop offset="1" stop-color="#ffe28a" stop-opacity="0"/></radialGradient>
+<circle id="glow" cy="-5" r="44" fill="url(#lamplight)"/>
+<path id="plot" d="M-4 4v-6l4-4 4 4v6z" fill="#faf5e6" stroke="#47423a" stroke-width=".8" stroke-dasharray="none"/>
+<marker id="lantern" markerUnits="userSpaceOnUse" overflow="visible">
+  <circle r="8" fill="url(#lamplight)"/><path d="M-2-2.5h4l.5 5.5h-5zM-1.5-2.5q1.5-4 3 0" fill="#ffc53d" stroke="#6b4a14" stroke-width=".7"/>
+</marker>
 
 <!-- A tortoise stands on (0, 0), and faces east. A house's roof takes the fill of whatever uses it. -->
 <path id="shadow" class="fine" d="M-24 1l5-3-2 4 7-4-2 4 7-4-2 4 7-4-2 4 7-4-2 4 7-4-2 4 7-4-2 4 7-4-2 4 7-4-1 3" opacity=".5"/>

@@ -8,14 +8,14 @@ import ./town
 
 // The paper goes on well past the valley, for when a scattered town has to be seen from far off.
 pub const overhang = 1500
+pub const extent = town.valley_length + 2 * overhang
 
 pub fn draw(season: Season) -> Html {
-  far = town.valley_length + 2 * overhang
   """
     <g id="ground" class="pencil faint">
-    <rect x="{-overhang}" y="{-overhang}" width="{far}" height="{far}" fill="url(#graph)" stroke="none"/>
-    <rect x="{pasture}" y="{-overhang}" width="{far}" height="{far}" fill="url(#grass)" stroke="none"/>
-    <path d="M{pasture} {-overhang}v{far}" stroke="#668a40" stroke-dasharray="9 4 2 4"/>
+    <rect x="{-overhang}" y="{-overhang}" width="{extent}" height="{extent}" fill="url(#graph)" stroke="none"/>
+    <rect x="{pasture}" y="{-overhang}" width="{extent}" height="{extent}" fill="url(#grass)" stroke="none"/>
+    <path d="M{pasture} {-overhang}v{extent}" stroke="#668a40" stroke-dasharray="9 4 2 4"/>
     <text x="{pasture + 10}" y="-30" font-size="14" color="#5b7c38">winter pasture</text>
     {season.patches.map(patch => draw_patch(patch))}
     </g>

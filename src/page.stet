@@ -15,7 +15,7 @@ pub fn draw(game: Match) -> Text {
     <title>Supper Among the Tortoises</title>
     <defs>
     {art}
-    <linearGradient id="lamp"><stop stop-color="#ffc53d"/></linearGradient>
+    <linearGradient id="lamp"><stop stop-color="#ffc53d" stop-opacity="1">{lamps(game)}</stop></linearGradient>
     {ground.draw(game.season)}
     </defs>
     <rect width="{width}" height="{height}" fill="#faf5e6"/>
@@ -25,4 +25,9 @@ pub fn draw(game: Match) -> Text {
     </svg>
     """
   page.xml() + "\n"
+}
+
+// The windows light up as it gets dark.
+fn lamps(game: Match) -> Html {
+  sheet.darkness(game.length()).animate_percent("stop-opacity")
 }

@@ -1,10 +1,11 @@
 // One town's sheet of graph paper, and the camera that follows the town across it.
 import markup
 import ./contest { Match, Side }
+import ./evening
 import ./ground
 import ./house
 import ./journey { Journey, frost_line }
-import ./timeline { Track, dawn, dusk, hour_start }
+import ./timeline { Track, dawn, dusk, hour_start, lamps_lit }
 import ./town { Resident, Spot }
 
 pub const width = 943
@@ -27,8 +28,12 @@ pub fn draw(game: Match, side: Side) -> Html {
     {view.animate("viewBox")}
     <use href="#ground"/>
     {frost(game.journey(side))}
+    {nightfall(game.journey(side))}
+    {evening.street_plans(game.journey(side))}
     {Resident.all.map(who => house.draw(game, side, who))}
+    {evening.lanterns(game.journey(side))}
     </svg>
+    {skies(game.journey(side))}
     <rect class="pencil" width="{width}" height="{height}" opacity=".6"/>
     </g>
     """
@@ -85,4 +90,38 @@ fn frost(trip: Journey) -> Html {
     <text x="-8" y="-30" font-size="14" text-anchor="end" color="#557fa3">frost</text>
     </g>
     """
+}
+
+// How dark it is through the replay, from 0 by day to 100 at night.
+pub fn darkness(days: Int) -> Track {
+  var dark = Track([0])
+  for day in 0..days {
+    dark.glide(dawn(day), hour_start(day, 0), [0])
+    dark.glide(dusk(day) - timeline.hour_ms, lamps_lit(day), [100])
+  }
+
+  dark
+}
+
+fn nightfall(trip: Journey) -> Html {
+  corner = -ground.overhang
+  shade: Html = """
+    <rect x="{corner}" y="{corner}" width="{ground.extent}" height="{ground.extent}" fill="#5a4fc0" opacity=".13"/>
+    """
+  darkness(trip.days.size).fade(shade)
+}
+
+fn skies(trip: Journey) -> Html {
+  var layers = List<Html>()
+  for number, day in trip.days {
+    if day.weather == :fine { continue }
+    paint = "url(#{day.weather})"
+    layer: Html = "<rect width=\"{width}\" height=\"{height}\" fill=\"{paint}\"/>"
+
+    // Sunshine ends at dusk, but rain and fog last through supper.
+    until = if day.weather == :warm { dusk(number) } else { dawn(number + 1) }
+    layers.push(timeline.shown(dawn(number), until, layer, 500))
+  }
+
+  "{layers}"
 }

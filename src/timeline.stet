@@ -40,16 +40,20 @@ pub fn Track.glide(edit self, from: Int, until: Int, value: [Int]) {
 pub fn Track.final(self) -> Text { spaced(@last().value) }
 
 pub fn Track.animate(self, attribute: Literal) -> Html {
-  @element("animate attributeName=\"{attribute}\"", x => spaced(x))
+  @element("animate attributeName=\"{attribute}\"", value => spaced(value))
 }
 
 pub fn Track.animate_transform(self, kind: Literal) -> Html {
-  @element("animateTransform attributeName=\"transform\" type=\"{kind}\"", x => spaced(x))
+  @element("animateTransform attributeName=\"transform\" type=\"{kind}\"", value => spaced(value))
+}
+
+pub fn Track.animate_percent(self, attribute: Literal) -> Html {
+  @element("animate attributeName=\"{attribute}\"", value => as_fraction(value))
 }
 
 // Shows `content` with the opacity that this track gives, in percent.
 pub fn Track.fade(self, content: Html) -> Html {
-  animation = @element("animate attributeName=\"opacity\"", x => as_fraction(x))
+  animation = @animate_percent("opacity")
   "<g opacity=\"{as_fraction(@last().value)}\">{animation}{content}</g>\n"
 }
 
