@@ -70,6 +70,12 @@
   <circle r="8" fill="url(#lamplight)"/><path d="M-2-2.5h4l.5 5.5h-5zM-1.5-2.5q1.5-4 3 0" fill="#ffc53d" stroke="#6b4a14" stroke-width=".7"/>
 </marker>
 
+<g id="bale" class="pencil"><path d="M0 1q8-2 17 0l.5 10q-9 1-17.5 0z" fill="#ecd58a"/><path class="fine" d="M5 0v11.5M12 0v11.5M1 4h3M7 7h4M13 5h3"/></g>
+<path id="heart" d="M0 7C-13-3-5-11 0-4c6-8 13 2 0 11l-2 2" fill="none" stroke="currentColor" stroke-width="1.3" stroke-linecap="round"/>
+<path id="ring" class="pencil" d="M14-17C-20-21-38-12-38 5s20 24 40 23 37-7 36-24S15-20-8-15" opacity=".7"/>
+<path id="blue-arrow" d="M-3 3l3-6 3 6z" fill="currentColor"/>
+<path id="red-arrow" d="M-3-3l3 6 3-6z" fill="currentColor"/>
+
 <!-- A tortoise stands on (0, 0), and faces east. A house's roof takes the fill of whatever uses it. -->
 <path id="shadow" class="fine" d="M-24 1l5-3-2 4 7-4-2 4 7-4-2 4 7-4-2 4 7-4-2 4 7-4-2 4 7-4-2 4 7-4-2 4 7-4-1 3" opacity=".5"/>
 <g id="waiting">

@@ -21,7 +21,8 @@ fn main() -> u8 {
   book = notebook.write(closest)
 
   path: Path = if options.out is some(file) { file.path() } else { "supper.svg" }
-  io.save(path, page.draw(closest)) catch e { return io.report(1, "supper: {e}") }
+  picture = page.draw(closest, book, standings, options.seed)
+  io.save(path, picture) catch e { return io.report(1, "supper: {e}") }
 
   sections = [report.results(matches), report.standings(standings), report.closest(closest, book)]
   Console.print(sections.join("\n"))

@@ -23,7 +23,6 @@ pub fn draw(game: Match, side: Side) -> Html {
   view = camera(game, side)
   """
     <g class="{side.name}">
-    <text y="-12" font-size="22">{game.habit(side).title}</text>
     <svg id="{side.name}-sheet" width="{width}" height="{height}" viewBox="{view.final()}" preserveAspectRatio="xMidYMid slice">
     {view.animate("viewBox")}
     <use href="#ground"/>

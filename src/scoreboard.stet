@@ -1,0 +1,125 @@
+// The running score: above each sheet, in the calendar between them, and in the verdict at the
+// foot.
+import markup
+import ./contest { Match, Side }
+import ./journey { hay_store }
+import ./notebook { Fondness, Notebook, days_per_stage }
+import ./season { day_count }
+import ./sheet
+import ./timeline { Track, dawn, hour_start, shown, suppertime }
+
+// Goes along the top edge of the side's sheet.
+pub fn heading(game: Match, side: Side, book: Notebook) -> Html {
+  doodles: Html = if side == book.favourite { endearments(game) } else { "" }
+  """
+    <g class="{side}">
+    <text y="-12" font-size="22">{game.habit(side).title}</text>
+    {doodles}{hay(game, side)}{suppers(game, side)}
+    </g>
+    """
+}
+
+table endearment(stage: Fondness) -> Str {
+  :impartial => ""
+  :leaning   => "(promising)"
+  :fond      => "(rather dear)"
+  :shameless => "(mine)"
+}
+
+// Each is struck out when a warmer one comes.
+fn endearments(game: Match) -> Html {
+  var doodles = List<Html>()
+  for stage in Fondness.all[1..] {
+    day = Int(stage) * days_per_stage
+    if day >= game.length() { break }
+    x = 228 + Int(stage) * 92
+    var doodle: List<Html> = [
+      "<text x=\"{x}\" y=\"-13\" font-size=\"14\">{endearment(stage)}</text>",
+    ]
+    if stage != :leaning {
+      doodle.push("<path class=\"pencil\" d=\"M{x - 94} -16q40-3 80-2\"/>")
+    }
+
+    if stage == :shameless {
+      doodle.push("<use href=\"#heart\" x=\"{x + 56}\" y=\"-18\"/>")
+    }
+
+    doodles.push(shown(suppertime(day), none, "{doodle}", 400))
+  }
+
+  "{doodles}"
+}
+
+fn hay(game: Match, side: Side) -> Html {
+  days = game.journey(side).days
+  var bales = List<Html>()
+  for bale in 0..hay_store {
+    var opacity = Track([100])
+    if days.find_where(day => day.hay <= bale) is some(eaten) {
+      opacity.glide(timeline.dusk(eaten), suppertime(eaten), [15])
+    }
+
+    bales.push(opacity.fade("<use href=\"#bale\" x=\"{670 + bale * 21}\" y=\"-23\"/>"))
+  }
+
+  "<text class=\"faint\" x=\"662\" y=\"-13\" font-size=\"14\" text-anchor=\"end\">hay</text>{bales}"
+}
+
+fn suppers(game: Match, side: Side) -> Html {
+  journey = game.journey(side)
+  var totals = List<Html>()
+  for nights in 0..=journey.days.size {
+    total = journey.score_after(nights).with_noun("supper", "suppers")
+    text: Html = """
+      <text data-total="{nights}" x="{sheet.width}" y="-12" font-size="22" text-anchor="end">{total}</text>
+      """
+    from = if nights == 0 { 0 } else { suppertime(nights - 1) }
+    totals.push(
+      shown(from, if nights < journey.days.size { suppertime(nights) } else { none }, text)
+    )
+  }
+
+  "{totals}"
+}
+
+// A box for each day, with the weather that both towns have, and then each one's suppers.
+pub fn calendar(game: Match) -> Html {
+  step = sheet.width / day_count
+  var boxes = List<Html>(), ring = Track([0, 0])
+  for day in 0..game.length() {
+    x = day * step + step / 2 + 4
+    weather = game.season.forecasts[day].weather
+    boxes.push(
+      "<text class=\"faint\" x=\"{x}\" y=\"0\" font-size=\"13\">{day + 1}, {weather}</text>"
+    )
+    boxes.push(shown(suppertime(day), none, nights_score(game, day, x), 300))
+    ring.glide(dawn(day), hour_start(day, 0), [day * step, 0])
+  }
+
+  """
+    <g text-anchor="middle">{boxes}
+    <use href="#ring" x="{step / 2 + 4}" transform="translate({ring.final()})">{ring.animate_transform("translate")}</use>
+    </g>
+    """
+}
+
+fn nights_score(game: Match, day: Int, x: Int) -> Html {
+  counts: List<Html> = Side.all.map(side => {
+    count = if game.journey(side).days.get(day) is some(night) {
+      "{night.suppers.size}"
+    } else {
+      "out"
+    }
+
+    "<tspan class=\"{side}\">{count}</tspan>"
+  })
+
+  "<text x=\"{x}\" y=\"20\" font-size=\"17\">{counts[0]} : {counts[1]}</text>"
+}
+
+pub fn verdict(game: Match, book: Notebook) -> Html {
+  text: Html = """
+    <text id="verdict" font-size="17">{game.verdict()} <tspan class="{book.favourite}">{book.last_word(game)}</tspan></text>
+    """
+  shown(suppertime(game.length() - 1) + 1200, none, text, 600)
+}
