@@ -40,7 +40,7 @@
   <path d="M7 8c-6-6 6-6 0 0 8-3 4 7 0 0-4 7-8-3 0 0l1 6M22 20c-6-6 6-6 0 0 8-3 4 7 0 0-4 7-8-3 0 0l-1 6" fill="#a9c786" stroke="#668a40" stroke-width=".7"/>
 </pattern>
 <pattern id="grass" width="67" height="53" patternUnits="userSpaceOnUse">
-  <path d="M0 0h67v53H0z" fill="#a9c06a" opacity=".17"/>
+  <path d="M0 0h67v53H0z" fill="#a8d060" opacity=".3"/>
   <path d="M10 16l-3-6M12 16V8M14 16l4-6M44 43l-4-5M46 43v-8M48 43l3-6M50 12l-1-4M52 12l2-4" stroke="#7b984a" stroke-width=".8" stroke-linecap="round"/>
 </pattern>
 <pattern id="frost" width="56" height="56" patternUnits="userSpaceOnUse">

@@ -1,13 +1,13 @@
-// The page's margin: the standings, and below them the notes, each written in at its suppertime.
+// The page's margin: the standings, the notes as they're written, and a key to the friendships.
 import markup
 import ./contest { Match, Side }
 import ./league { Standing }
 import ./notebook { Note, Notebook }
 import ./timeline { shown, suppertime }
+import ./town { Friendship, Resident }
 
 const notes_top = 262
-const line_height = 18
-const note_gap = 9
+const notes_bottom = 846
 
 // SVG doesn't wrap text. This leaves room for the widest of the page's fonts.
 const letters_per_line = 54
@@ -44,22 +44,27 @@ fn table_row(row: Int, class: Str, title: Str, cells: [Text]) -> Html {
 }
 
 pub fn notes(book: Notebook) -> Html {
+  wrapped = book.notes.map(note => wrap(book.words(note)))
+  step = line_height(wrapped)
   var entries = List<Html>(), y = notes_top + 4
-  for note in book.notes {
-    lines = wrap(book.words(note))
-    entries.push(shown(suppertime(note.day), none, entry(note, lines, y), 400))
-    y += lines.size * line_height + note_gap
+  for at, note in book.notes {
+    entries.push(shown(suppertime(note.day), none, entry(note, wrapped[at], y, step), 400))
+    y += wrapped[at].size * step + step / 2
   }
 
   "{entries}"
 }
 
+// Half a line is left after each note, and she writes closer when she has more to say.
+fn line_height(wrapped: [List<Text>]) -> Int {
+  half_lines = wrapped.sum(lines => 2 * lines.size + 1)
+  min(2 * (notes_bottom - notes_top) / half_lines, 19)
+}
+
 // A note is in its town's colour, and its arrow points up or down to that town's sheet.
-fn entry(note: Note, lines: [Text], top: Int) -> Html {
+fn entry(note: Note, lines: [Text], top: Int, step: Int) -> Html {
   var texts = List<Html>()
-  for at, line in lines {
-    texts.push("<text y=\"{top + at * line_height}\">{line}</text>")
-  }
+  for at, line in lines { texts.push("<text y=\"{top + at * step}\">{line}</text>") }
 
   """
     <g class="{note.side}" data-note="{note.day + 1}" font-size="15">
@@ -80,3 +85,26 @@ fn wrap(words: Str) -> List<Text> {
 
   lines
 }
+
+// The houses in a row, with an arc between each two friends.
+pub fn friendships(pairs: [Friendship]) -> Html {
+  arcs: List<Html> = pairs.map(pair => {
+    (from, to) = (key_x(pair.one), key_x(pair.other))
+    rise = 16 + (to - from) / 4
+    "<path data-one=\"{pair.one}\" data-other=\"{pair.other}\" d=\"M{from} 934q{(to - from) / 2} {-rise} {to - from} 0\"/>"
+  })
+
+  houses: List<Html> = Resident.all.map(who => """
+    <g transform="translate({key_x(who)} 984)">
+    <use href="#{who}" transform="scale(.8)" fill="url(#olive)"/>
+    <text class="label" y="{-4 + Int(who) % 2 * 9}">{who.called.trim_prefix("the ")}</text>
+    </g>
+    """)
+  """
+    <text y="{notes_bottom + 22}" font-size="17">Who hopes to see whom</text>
+    <g fill="none" stroke="#b9721c" stroke-width=".9">{arcs}</g>
+    <g class="pencil">{houses}</g>
+    """
+}
+
+fn key_x(who: Resident) -> Int { 16 + Int(who) * 50 }

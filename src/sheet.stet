@@ -105,7 +105,7 @@ pub fn darkness(days: Int) -> Track {
 fn nightfall(trip: Journey) -> Html {
   corner = -ground.overhang
   shade: Html = """
-    <rect x="{corner}" y="{corner}" width="{ground.extent}" height="{ground.extent}" fill="#5a4fc0" opacity=".13"/>
+    <rect x="{corner}" y="{corner}" width="{ground.extent}" height="{ground.extent}" fill="#4a55c8" opacity=".11"/>
     """
   darkness(trip.days.size).fade(shade)
 }
