@@ -1,0 +1,170 @@
+#!/usr/bin/env python3
+"""Runs the built program, and referees the match again from nothing but the SVG that it saves.
+
+The houses' animation says where everyone stopped. From that, this works out who should have had
+supper, and compares the lantern trails, the scores, the verdict and the notes.
+"""
+import math
+import os
+import re
+import subprocess
+import xml.etree.ElementTree as xml
+
+SVG = "{http://www.w3.org/2000/svg}"
+SLIPPERS = dict(bakery=120, widower=95, library=105, post=140, twins=125, lighthouse=100,
+                astronomer=115, beekeeper=110)
+SLIPPERS_PERCENT = dict(fine=100, warm=100, cold=100, fog=90, rain=80)
+NUMBERS = "no one two three four five six seven eight nine ten eleven twelve".split()
+DAYS, HOURS, PASTURE, HAY = 12, 8, 1300, 6
+
+
+def time_of(day, hour):
+    return day * 6000 + 700 + hour * 320
+
+
+def value_at(animation, ms):
+    loop = int(animation.get("dur").removesuffix("ms"))
+    times = [round(float(time) * loop / 10) * 10 for time in animation.get("keyTimes").split(";")]
+    values = [[float(n) for n in value.split()] for value in animation.get("values").split(";")]
+    at = max(index for index, time in enumerate(times) if time <= ms)
+    share = (ms - times[at]) / (times[at + 1] - times[at])
+    return tuple(a + (b - a) * share for a, b in zip(values[at], values[at + 1]))
+
+
+def having(element, attribute):
+    return element.findall(f".//*[@{attribute}]")
+
+
+def reach(pair, weather):
+    return max(SLIPPERS[who] for who in pair) * SLIPPERS_PERCENT[weather] // 100
+
+
+class Town:
+    def __init__(self, sheet, friendships, weather):
+        self.weather = weather
+        self.houses = {house.get("data-house"): house for house in having(sheet, "data-house")}
+        self.frost = having(sheet, "data-frost")[0][0]
+        self.suppers = [
+            {pair for pair in friendships if self.gap(pair, day) <= reach(pair, weather[day])}
+            for day in range(DAYS)
+        ]
+        nights = having(sheet, "data-night")
+        assert len(nights) == DAYS and self.hay(DAYS - 1) >= 0
+        for day, night in enumerate(nights):
+            self.check_trails(day, night)
+            left, top, width, height = value_at(sheet[0], time_of(day, HOURS))
+            for x, y in (self.spot(who, day) for who in self.houses):
+                assert left < x < left + width and top < y < top + height, "a house is out of view"
+
+    def check_trails(self, day, night):
+        doors = {self.spot(who, day): who for who in self.houses}
+        trails = [value_at(trail[0], day * 6000 + 5000) for trail in night]
+        drawn = [frozenset([doors[points[:2]], doors[points[-2:]]]) for points in trails]
+        assert len(drawn) == len(self.suppers[day]) and set(drawn) == self.suppers[day]
+
+    def spot(self, who, day, hour=HOURS):
+        return value_at(self.houses[who][0], time_of(day, hour))
+
+    def gap(self, pair, day):
+        return math.dist(*(self.spot(who, day) for who in pair))
+
+    def score(self, nights):
+        return sum(len(suppers) for suppers in self.suppers[:nights])
+
+    def caught(self, day):
+        frost = value_at(self.frost, time_of(day, HOURS))[0]
+        return sum(self.spot(who, day)[0] < frost for who in self.houses)
+
+    def hay(self, day):
+        return HAY - sum(self.caught(earlier) for earlier in range(day + 1))
+
+    def in_pasture(self, day):
+        return [who for who in self.houses if self.spot(who, day)[0] >= PASTURE]
+
+    def has_waited(self, who, other, day):
+        def is_waiting(hour):
+            here = self.spot(who, day, hour)
+            return here == self.spot(who, day, hour + 1) and self.spot(other, day, hour)[0] < here[0]
+
+        return sum(is_waiting(hour) for hour in range(HOURS)) >= 2
+
+
+def is_true(fact, day, town, rival):
+    names = re.findall("|".join(SLIPPERS), fact.lower())
+    pair = frozenset(names)
+    numbers = [NUMBERS.index(word) for word in re.findall(r"\w+", fact) if word in NUMBERS]
+    dined = "".join("s" if pair in night else "-" for night in town.suppers[:day + 1])
+    company = [set().union(*night) for night in town.suppers[:day + 1]]
+    if "waited for" in fact:
+        before = any(town.has_waited(*names, earlier) for earlier in range(day))
+        return town.has_waited(*names, day) and (before or "again" not in fact)
+    if "had ideas" in fact:
+        drift = town.spot(names[0], day, 4)[1] - town.spot(names[0], day, 0)[1]
+        return drift > 0 if "south" in fact else drift < 0
+    if "winter pasture" in fact:
+        return town.in_pasture(day) == names and not any(map(town.in_pasture, range(day)))
+    if "No company" in fact:
+        return day + 1 >= numbers[0] and all(names[0] not in night for night in company[-numbers[0]:])
+    if "first supper" in fact:
+        return dined == "-" * day + "s"
+    if "nights apart" in fact:
+        return dined.endswith("s" + "-" * numbers[0] + "s")
+    if "have dined" in fact:
+        return ("-" + dined).endswith("-" + "s" * numbers[0])
+    if "missed supper" in fact:
+        return math.ceil(town.gap(pair, day)) - reach(pair, town.weather[day]) == numbers[0]
+    if "Only the rain" in fact:
+        is_between = reach(pair, "rain") < town.gap(pair, day) <= reach(pair, "fine")
+        return town.weather[day] == "rain" and is_between
+    if "Nobody ate alone" in fact:
+        return company[day] == set(SLIPPERS)
+    if "Into the lead" in fact:
+        mine, theirs = town.score(day + 1), rival.score(day + 1)
+        was_behind = town.score(day) < rival.score(day)
+        return fact.endswith(f" {mine} suppers to {theirs}") and mine > theirs and was_behind
+    if "Frost caught" in fact:
+        return numbers == [town.caught(day), town.hay(day)]
+    if "I counted" in fact:
+        return numbers == [len(town.suppers[day])]
+
+    # The picture doesn't show what a tortoise steers by, and its patches have wobbly edges.
+    return "steered by" in fact or "hours in the" in fact
+
+
+def referee(seed):
+    command = [os.environ["PROGRAM"], "--seed", str(seed), "--out", "replay.svg"]
+    printed = subprocess.run(command, check=True, capture_output=True, encoding="utf-8").stdout
+    page = xml.parse("replay.svg").getroot()
+    for animation in having(page, "keyTimes"):
+        times = [float(time) for time in animation.get("keyTimes").split(";")]
+        assert times == sorted(times) and times[0] == 0 and times[-1] == 1
+        assert len(times) == len(animation.get("values").split(";"))
+
+    friendships = [frozenset([arc.get("data-one"), arc.get("data-other")])
+                   for arc in having(page, "data-one")]
+    texts = [text.text or "" for text in page.iter(SVG + "text")]
+    weather = [text.split()[1] for text in texts if re.fullmatch(r"\d+, \w+", text)]
+    blue, red = (Town(page.find(f".//*[@id='{side}-sheet']"), friendships, weather)
+                 for side in ["blue", "red"])
+
+    totals = [int(text.text.split()[0]) for text in having(page, "data-total")]
+    assert totals == [town.score(nights) for town in [blue, red] for nights in range(DAYS + 1)]
+    low, high = sorted([blue.score(DAYS), red.score(DAYS)])
+    verdict = page.find(".//*[@id='verdict']").text
+    assert (f"at {high} suppers each" if low == high else f"by {high} suppers to {low}") in verdict
+    finished = re.findall(r" (\d+)  v  (\d+) ", printed)
+    assert high - low == min(abs(int(one) - int(other)) for one, other in finished)
+
+    notes = having(page, "data-note")
+    assert len(notes) == DAYS
+    for day, note in enumerate(notes):
+        words = " ".join(line.text for line in note.iter(SVG + "text"))
+        date, fact = words.replace(". Hay", ", hay").rstrip(".").split(". ")[:2]
+        towns = (blue, red) if note.get("class") == "blue" else (red, blue)
+        assert date == f"Day {NUMBERS[day + 1]}" and words in printed
+        assert is_true(fact, day, *towns), words
+
+
+for seed in [*range(20), 104, 2**64 - 1]:
+    print("seed", seed)
+    referee(seed)
