@@ -7,8 +7,8 @@ import ./report
 
 // Plays every pairing of herding habits, prints the standings, and draws the closest match.
 data Options {
-  seed: u64 = 1,   // chooses the friendships, the ground and the weather
-  out: cli.File?,  // where to save the picture (default: supper.svg)
+  seed: u64 = 104,  // chooses the friendships, the ground and the weather
+  out: cli.File?,   // where to save the picture (default: supper.svg)
 }
 
 Options is cli.Cli { seed as "-s --seed", out as "-o --out" }

@@ -8,13 +8,14 @@ test "it prints every match, the standings and the closest" with scenarios {
     run = run_command("")
     expect run.exit_code == 0 and run.stderr == ""
     expect run.stdout.count("  v  ") == 21 and run.stdout.count("  Day ") == 12
+    expect run.stdout.contains("Day nine. Bakery waited for the widower again.")
     expect run.stdout.contains("Points") and run.stdout.contains("The closest match")
   })
 }
 
 test "a seed always gives the same season, and another gives another" with scenarios {
   with_tool(() => {
-    expect run_command("--seed 1") == run_command("")
+    expect run_command("--seed 104") == run_command("")
     expect run_command("--seed 2").stdout != run_command("").stdout
   })
 }
