@@ -52,7 +52,11 @@ pub fn Match.outcome(self, side: Side) -> Outcome {
   if lead > 0 { :won } else if lead == 0 { :drew } else { :lost }
 }
 
-pub fn Match.winner(self) -> Side? { Side.all.first_where(side => @outcome(side) == :won) }
+pub fn Match.winner(self) -> Side? {
+  claim if result is some(side) { not @journey(side).ran_out() and @habit(side) != :stay }
+
+  Side.all.first_where(side => @outcome(side) == :won)
+}
 
 fn Match.lead(self, side: Side) -> Int { @journey(side).score() - @journey(side.rival()).score() }
 

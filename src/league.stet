@@ -24,7 +24,20 @@ pub fn closest(matches: [Match]) -> read Match {
   claim matches.has(result)
   claim every other in matches { result.gap() <= other.gap() }
 
+  // No match that both towns finished is passed over for a forfeit, or for a wider margin.
+  claim every other in matches {
+    if both_finished(other) { both_finished(result) and margin(result) <= margin(other) }
+  }
+
   matches.min_by(game => (game.gap(), game.running_gap())) else panic("there's at least one match")
+}
+
+spec fn both_finished(game: Match) -> Bool {
+  not game.journey(:blue).ran_out() and not game.journey(:red).ran_out()
+}
+
+spec fn margin(game: Match) -> Int {
+  (game.journey(:blue).score() - game.journey(:red).score()).abs()
 }
 
 pub data Standing { habit: Habit, won: Int, drew: Int, lost: Int, ran_out: Int, suppers: Int }
