@@ -16,3 +16,21 @@
 5. Every pair of habits plays once, and the match that's replayed is the closest.
 6. The picture shows the match that was played: houses stop where they stopped, and there's one
    lantern trail for each supper.
+
+## Other rules
+- A win is worth two points and a draw one. Habits with equal points are ranked by suppers, which
+  include those of a town that later ran out.
+- If both towns run out of grazing, both lose. A town's suppers on the night that it runs out count.
+- Of matches that end equally close, the one whose scores were closest night by night is replayed.
+  A match in which a town ran out is replayed only if every match had one.
+- A seed gives the town thirteen friendships for the whole league. Everyone has at least two, and
+  the bakery and the widower are always friends. The default seed is 104.
+- Rain and fog shorten the walk to supper. Cold, scree, clover and marsh slow a tortoise, and warmth
+  speeds it up. A house with nobody in sight to steer by, as happens in fog, just marches.
+- Each morning a tortoise may please itself for up to five hours before the habit takes over, and
+  does so in both towns alike. Under "Stay where it's nice" it doesn't even do that.
+- Tortoises stay in the valley, and more than 66 paces from each other.
+- The naturalist falls for the town that's behind after three days, or for blue if they're level.
+  That sways which true thing she notes and what she says of it, but never a score.
+- The picture replaces any file of its name. If it can't be saved, the command prints only the
+  reason, and exits with 1. A bad option exits with 2.
