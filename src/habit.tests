@@ -1,8 +1,8 @@
-import arrays
+import ./fixed { array_of }
 import ./town { Spot }
 
 // The houses stand in a row, 70 paces apart, from the bakery in the west to the beekeeper.
-const row = StreetPlan { spots: arrays.filled_by(house => Spot { x: house * 70, y: 0 }) }
+const row = StreetPlan { spots: array_of(house => Spot { x: house * 70, y: 0 }) }
 const friends = [Resident.beekeeper, Resident.library]
 
 fn from(me: Resident) -> Outlook {

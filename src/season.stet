@@ -1,7 +1,7 @@
 // Everything that a habit can't choose: the ground, the weather, the friendships, the starting
 // places and the tortoises' own ideas.
-import arrays
 import random
+import ./fixed { array_of }
 import ./town { Friendship, Resident, Spot, StreetPlan, house_count, valley_width }
 
 pub const day_count = 12
@@ -76,7 +76,7 @@ pub fn Season.new(edit rng: random.Rng, friendships: [Friendship]) -> Season {
     friendships: copy friendships,
     start: make_village(edit rng),
     patches: make_patches(edit rng),
-    forecasts: arrays.filled_by(_ => make_forecast(edit rng)),
+    forecasts: array_of(_ => make_forecast(edit rng)),
   }
 }
 
@@ -85,7 +85,7 @@ fn make_village(edit rng: random.Rng) -> StreetPlan {
   var plots = List.filled_by(9, plot => plot)
   rng.shuffle(edit plots)
   StreetPlan {
-    spots: arrays.filled_by(house => Spot {
+    spots: array_of(house => Spot {
       x: village_edge - plots[house] / 3 * 100 - rng.below(30),
       y: 20 + plots[house] % 3 * 85 + rng.below(18),
     }),
@@ -115,9 +115,6 @@ fn make_forecast(edit rng: random.Rng) -> Forecast {
   climate = [Weather.fine, :fine, :fine, :warm, :warm, :rain, :rain, :fog, :cold]
   Forecast {
     weather: climate[rng.below(climate.size)],
-    whims: arrays.filled_by(_ => Whim {
-      hours: rng.between(0, 5),
-      toward: rng.between(0, valley_width),
-    }),
+    whims: array_of(_ => Whim { hours: rng.between(0, 5), toward: rng.between(0, valley_width) }),
   }
 }

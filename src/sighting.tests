@@ -1,4 +1,4 @@
-import arrays
+import ./fixed { array_of }
 import ./habit { Aim }
 import ./samples { sample_season }
 import ./season { Patch, Weather }
@@ -8,14 +8,14 @@ import ./walk { Hour }
 const pair = Friendship(:bakery, :widower)
 
 // The houses stand well apart along the north side, ahead of the frost for the first few days.
-const row = StreetPlan { spots: arrays.filled_by(house => Spot { x: 1200 - house * 125, y: 0 }) }
+const row = StreetPlan { spots: array_of(house => Spot { x: 1200 - house * 125, y: 0 }) }
 
 // A day on which every house stands at `plan`, and the bakery aims for `aim` for some hours.
 fn day_at(plan: StreetPlan, aim: Aim = :rest, hours: Int = 0) -> Day {
   Day {
     weather: :fine,
     hours: List.filled_by(hours_per_day, hour => Hour {
-      aims: arrays.filled_by(house => if house == 0 and hour < hours { aim } else { Aim.rest }),
+      aims: array_of(house => if house == 0 and hour < hours { aim } else { Aim.rest }),
       plan,
     }),
     suppers: [],

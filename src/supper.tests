@@ -1,10 +1,10 @@
-import arrays
+import ./fixed { array_of }
 import ./town { Spot }
 
 // The bakery, whose slippers go 120 paces, is this far from the widower, whose go 95. Everyone else
 // is next door to the bakery, but isn't a friend.
 fn supper_count(east: Int, south: Int, weather: Weather) -> Int {
-  var dusk = StreetPlan { spots: arrays.filled_by(_ => Spot { x: 0, y: 0 }) }
+  var dusk = StreetPlan { spots: array_of(_ => Spot { x: 0, y: 0 }) }
   dusk.spots[Int(Resident.widower)] = Spot { x: east, y: south }
   suppers([Friendship(:bakery, :widower)], dusk, weather).size
 }

@@ -1,5 +1,5 @@
 // A day's walk, an hour at a time: from what each house aims for to where its tortoise gets.
-import arrays
+import ./fixed { array_of }
 import ./habit { Aim, Habit, Outlook }
 import ./season { Forecast, Season, Weather, hours_per_day }
 import ./town { Easting, Resident, Southing, Spot, StreetPlan, elbow_room, house_count }
@@ -62,7 +62,7 @@ pub fn walk_day(
   for hour in 0..hours_per_day {
     var aims = [Aim.rest; house_count]
     if habit != :stay {
-      aims = arrays.filled_by(house => {
+      aims = array_of(house => {
         whim = forecast.whims[house]
         if hour < whim.hours { return Aim.wander(whim.toward) }
         habit.aim(Outlook {

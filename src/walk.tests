@@ -25,7 +25,7 @@ test "no tortoise outruns its pace, moves while it waits or crowds another" (
 }
 
 test "marsh and cold both slow a tortoise" {
-  column = StreetPlan { spots: arrays.filled_by(house => Spot { x: house * 200, y: 100 }) }
+  column = StreetPlan { spots: array_of(house => Spot { x: house * 200, y: 100 }) }
   marsh = Patch { ground: :marsh, middle: column.at(:bakery), radius: 50 }
   meadow = Season { ..sample_season(1), patches: [] }
   marching = [Aim.march; house_count]
