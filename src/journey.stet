@@ -17,7 +17,19 @@ const frost_pace = 112
 // Days are counted from 0, and the frost reaches the edge of the pasture on the last.
 pub fn frost_line(day: Int) -> Int { pasture - (day_count - 1 - day) * frost_pace }
 
+// How many tortoises the frost has caught. The numbers are written out again, so that a slip in the
+// constants above can't change the claims too.
+pub spec fn caught(dusk: StreetPlan, day: Int) -> Int {
+  dusk.spots.count(spot => spot.x < 68 + 112 * day)
+}
+
+// The bales that the town has on the morning of a day.
+pub spec fn hay_before(days: [Day], day: Int) -> Int {
+  if 0 < day <= days.size { days[day - 1].hay } else { 6 }
+}
+
 pub fn bales_needed(dusk: StreetPlan, day: Int) -> Int {
+  claim result == caught(dusk, day)
   claim if result <= hay_store { dusk.spots.any(spot => spot.x >= frost_line(day)) }
 
   dusk.spots.count(spot => spot.x < frost_line(day))
@@ -56,6 +68,24 @@ pub fn travel(season: Season, habit: Habit) -> Journey {
         == season.friendships.filter(pair => supper.can_meet(pair, day.dusk(), day.weather))
   }
 
+  // Each tortoise behind the frost eats one bale, and the town stops on the night that it's short.
+  claim every number, day in result.days {
+    hay_before(result.days, number) >= 0
+      and day.hay == hay_before(result.days, number) - caught(day.dusk(), number)
+  }
+
+  claim result.ran_out() == (result.days[result.days.size - 1].hay < 0)
+
+  // A town never runs out on a night when it's all ahead of the frost, or survives one when it's
+  // all behind.
+  claim every number, day in result.days {
+    if day.dusk().spots.all(spot => spot.x >= frost_line(number)) { day.hay >= 0 }
+  }
+
+  claim every number, day in result.days {
+    if day.dusk().spots.all(spot => spot.x < frost_line(number)) { result.ran_out() }
+  }
+
   // A town that still has grazing at the end has really gone somewhere.
   claim if not result.ran_out() {
     result.days.size == day_count
@@ -71,6 +101,7 @@ pub fn travel(season: Season, habit: Habit) -> Journey {
       days[number - 1].dusk() == dawn and bales_needed(dawn, number - 1) <= hay_store
     }
 
+    invariant hay == hay_before(days, number)
     invariant if habit == :stay { dawn == season.start }
 
     forecast = season.forecasts[number]
