@@ -19,6 +19,7 @@ pub type Match { pub readonly season: Season, blue: Journey, red: Journey }
 
 pub fn play(take season: Season, blue: Habit, red: Habit) -> Match {
   claim result.habit(:blue) == blue and result.habit(:red) == red
+  claim result.season == old season
 
   Match { blue: travel(season, blue), red: travel(season, red), season }
 }

@@ -6,16 +6,36 @@ import ./season { Season }
 
 // The town keeps its friendships all through, and each match has its own ground and weather.
 pub fn play_all(seed: u64) -> List<Match> {
+  // Every two habits meet once, and none meets itself.
+  claim every one: Habit, other: Habit {
+    meetings(result, one, other) + meetings(result, other, one) == if one == other { 0 } else { 1 }
+  }
+
+  claim every game in result { game.season.friendships == result[0].season.friendships }
+
   var rng = random.new(seed)
   friendships = season.make_friends(edit rng)
   var matches = List<Match>()
   for at, blue in Habit.all {
-    for red in Habit.all[at + 1..] {
+    invariant every one: Habit, other: Habit {
+      meetings(matches, one, other) == Int(Int(one) < at and Int(one) < Int(other))
+    }
+
+    for played, red in Habit.all[at + 1..] {
+      invariant every one: Habit, other: Habit {
+        meetings(matches, one, other)
+          == Int(Int(one) < Int(other) and (Int(one), Int(other)) <= (at, at + played))
+      }
+
       matches.push(contest.play(Season(edit rng, friendships), blue, red))
     }
   }
 
   matches
+}
+
+spec fn meetings(matches: [Match], blue: Habit, red: Habit) -> Int {
+  matches.count(game => game.habit(:blue) == blue and game.habit(:red) == red)
 }
 
 // Of matches that end equally close, this picks the one that was closest along the way.

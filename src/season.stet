@@ -71,6 +71,8 @@ pub fn make_friends(edit rng: random.Rng) -> List<Friendship> {
 }
 
 pub fn Season.new(edit rng: random.Rng, friendships: [Friendship]) -> Season {
+  claim result.friendships == friendships
+
   // allow(slow-guard): it looks at eight houses, once a match.
   Season {
     friendships: copy friendships,
