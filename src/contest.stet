@@ -7,6 +7,8 @@ import ./season { Season, day_count }
 pub type Side = blue | red
 
 pub fn Side.rival(self) -> Side {
+  claim result != self
+
   if self == :blue { :red } else { :blue }
 }
 
@@ -54,6 +56,7 @@ pub fn Match.outcome(self, side: Side) -> Outcome {
 }
 
 pub fn Match.winner(self) -> Side? {
+  claim every side: Side { (result == side) == (@outcome(side) == :won) }
   claim if result is some(side) { not @journey(side).ran_out() and @habit(side) != :stay }
 
   Side.all.first_where(side => @outcome(side) == :won)

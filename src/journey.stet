@@ -51,10 +51,21 @@ pub data Journey { habit: Habit, days: List<Day> }
 
 pub fn Journey.ran_out(self) -> Bool { @days.any(day => day.hay < 0) }
 
-pub fn Journey.score(self) -> Int { @days.sum(day => day.suppers.size) }
+// Every supper is worth one, even on the night that a town runs out.
+pub spec fn suppers_shared(days: [Day], nights: Int) -> Int {
+  days[..nights.clamp(0, days.size)].sum(day => day.suppers.size)
+}
+
+pub fn Journey.score(self) -> Int {
+  claim result == suppers_shared(@days, @days.size)
+
+  @days.sum(day => day.suppers.size)
+}
 
 // The suppers shared in the first `nights` nights.
 pub fn Journey.score_after(self, nights: Size) -> Int {
+  claim result == suppers_shared(@days, nights)
+
   @days.first_items(nights).sum(day => day.suppers.size)
 }
 

@@ -62,19 +62,53 @@ spec fn margin(game: Match) -> Int {
 
 pub data Standing { habit: Habit, won: Int, drew: Int, lost: Int, ran_out: Int, suppers: Int }
 
-pub fn Standing.points(self) -> Int { 2 * @won + @drew }
+pub fn Standing.points(self) -> Int {
+  claim result == merit(self).0
+
+  2 * @won + @drew
+}
 
 // The best comes first: by points, and then by suppers.
 pub fn standings(matches: [Match]) -> List<Standing> {
+  // Each habit has one row, which adds up its own matches.
+  claim every habit: Habit { result.count(row => row.habit == habit) == 1 }
+  claim every row in result { adds_up(row, matches) }
+
+  // No habit is placed below one that did worse.
+  claim every high in 0..result.size, low in high..result.size {
+    merit(result[high]) >= merit(result[low])
+  }
+
   rows = Habit.all.map(habit => standing(habit, matches))
   rows.sorted_by(row => (-row.points(), -row.suppers))
 }
 
+spec fn merit(row: Standing) -> (Int, Int) { (2 * row.won + row.drew, row.suppers) }
+
+spec fn adds_up(row: Standing, matches: [Match]) -> Bool {
+  row.won == total(matches, row.habit, (game, side) => Int(game.outcome(side) == :won))
+    and row.drew == total(matches, row.habit, (game, side) => Int(game.outcome(side) == :drew))
+    and row.lost == total(matches, row.habit, (game, side) => Int(game.outcome(side) == :lost))
+    and row.ran_out == total(matches, row.habit, (game, side) => Int(game.journey(side).ran_out()))
+    and row.suppers == total(matches, row.habit, (game, side) => game.journey(side).score())
+}
+
+// Adds up `amount` over each town that this habit led.
+spec fn total(matches: [Match], habit: Habit, amount: fn(Match, Side) -> Int) -> Int {
+  matches.sum(game => {
+    (if game.habit(:blue) == habit { amount(game, :blue) } else { 0 })
+      + (if game.habit(:red) == habit { amount(game, :red) } else { 0 })
+  })
+}
+
 fn standing(habit: Habit, matches: [Match]) -> Standing {
+  claim result.habit == habit and adds_up(result, matches)
   claim if habit == :stay { result.won == 0 and result.drew == 0 }
 
   var row = Standing { habit, won: 0, drew: 0, lost: 0, ran_out: 0, suppers: 0 }
-  for game in matches {
+  for at, game in matches {
+    invariant row.habit == habit and adds_up(row, matches[..at])
+
     for side in Side.all {
       if game.habit(side) != habit { continue }
       match game.outcome(side) {
