@@ -1,6 +1,6 @@
 // A match between two habits, and who won it.
 import ./habit { Habit }
-import ./journey { Journey, travel }
+import ./journey { Journey, suppers_shared, travel }
 import ./season { Season, day_count }
 
 // The sides are named for the pencils that they're drawn in.
@@ -69,10 +69,24 @@ pub fn Match.gap(self) -> (Int, Int) {
   (Int(@blue.ran_out()) + Int(@red.ran_out()), @lead(:blue).abs())
 }
 
+// How far apart the scores stood on each of the first `nights` nights, added up.
+pub spec fn gaps_until(game: Match, nights: Int) -> Int {
+  range_list(1, nights + 1).sum(night => {
+    (
+      suppers_shared(game.journey(:blue).days, night)
+        - suppers_shared(game.journey(:red).days, night)
+    ).abs()
+  })
+}
+
 // How far apart the scores were, added up over every night.
 pub fn Match.running_gap(self) -> Int {
+  claim result == gaps_until(self, day_count)
+
   var total = 0
   for nights in 1..=day_count {
+    invariant total == gaps_until(self, nights - 1)
+
     total += (@blue.score_after(nights) - @red.score_after(nights)).abs()
   }
 

@@ -1,8 +1,8 @@
 // Every pairing of habits, the standings, and the match that's worth replaying.
 import random
-import ./contest { Match, Outcome, Side }
+import ./contest { Match, Outcome, Side, gaps_until }
 import ./habit { Habit }
-import ./season { Season }
+import ./season { Season, day_count }
 
 // The town keeps its friendships all through, and each match has its own ground and weather.
 pub fn play_all(seed: u64) -> List<Match> {
@@ -47,6 +47,13 @@ pub fn closest(matches: [Match]) -> read Match {
   // No match that both towns finished is passed over for a forfeit, or for a wider margin.
   claim every other in matches {
     if both_finished(other) { both_finished(result) and margin(result) <= margin(other) }
+  }
+
+  // Of those that end as close, none was closer night by night.
+  claim every other in matches {
+    if both_finished(other) and margin(other) == margin(result) {
+      gaps_until(result, day_count) <= gaps_until(other, day_count)
+    }
   }
 
   matches.min_by(game => (game.gap(), game.running_gap())) else panic("there's at least one match")

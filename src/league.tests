@@ -30,6 +30,14 @@ test "two towns that tie by standing still aren't a close match" {
   expect closest(matches).habit(:red) == :middle
 }
 
+test "of two dead heats, the one that was level all the way is picked, wherever it's listed" {
+  level = contest.play(sample_season(1), :middle, :middle)
+  uneven = closest(play_all(5))
+  expect level.outcome(:blue) == :drew and uneven.outcome(:blue) == :drew
+  expect closest([level, uneven]) == level
+  expect closest([uneven, level]) == level
+}
+
 test "no finished match ends closer than the closest" {
   matches = play_all(u64(each(0..8)))
   finished = matches.filter(game => Side.all.all(side => not game.journey(side).ran_out()))
