@@ -2,7 +2,7 @@
 import ./habit { Habit }
 import ./season { Season, Weather, day_count, hours_per_day }
 import ./supper
-import ./town { Friendship, Resident, StreetPlan }
+import ./town { Friendship, Resident, StreetPlan, is_roomy }
 import ./walk { Hour }
 
 // The winter pasture begins here.
@@ -69,6 +69,11 @@ pub fn Journey.score_after(self, nights: Size) -> Int {
   @days.first_items(nights).sum(day => day.suppers.size)
 }
 
+// Where the houses stand on the morning of a day.
+pub spec fn plan_before(season: Season, days: [Day], day: Int) -> StreetPlan {
+  if 0 < day <= days.size { days[day - 1].hours[hours_per_day - 1].plan } else { season.start }
+}
+
 pub fn travel(season: Season, habit: Habit) -> Journey {
   claim result.habit == habit and 1 <= result.days.size <= day_count
 
@@ -77,6 +82,17 @@ pub fn travel(season: Season, habit: Habit) -> Journey {
     day.weather == season.forecasts[number].weather
       and day.suppers
         == season.friendships.filter(pair => supper.can_meet(pair, day.dusk(), day.weather))
+  }
+
+  // Each day is walked from where the last one stopped, and no tortoise ever crowds another.
+  claim every number, day in result.days {
+    walk.is_walkable(season, day.weather, plan_before(season, result.days, number), day.hours)
+  }
+
+  claim if is_roomy(season.start) {
+    every day in result.days {
+      every hour in day.hours { is_roomy(hour.plan) }
+    }
   }
 
   // Each tortoise behind the frost eats one bale, and the town stops on the night that it's short.
@@ -112,7 +128,12 @@ pub fn travel(season: Season, habit: Habit) -> Journey {
       days[number - 1].dusk() == dawn and bales_needed(dawn, number - 1) <= hay_store
     }
 
-    invariant hay == hay_before(days, number)
+    invariant hay == hay_before(days, number) and dawn == plan_before(season, days, number)
+    invariant if is_roomy(season.start) { is_roomy(dawn) }
+    invariant every at, day in days {
+      walk.is_walkable(season, day.weather, plan_before(season, days, at), day.hours)
+    }
+
     invariant if habit == :stay { dawn == season.start }
 
     forecast = season.forecasts[number]

@@ -3,6 +3,7 @@ import random
 import ./contest { Match, Outcome, Side, gaps_until }
 import ./habit { Habit }
 import ./season { Season, day_count }
+import ./town
 
 // The town keeps its friendships all through, and each match has its own ground and weather.
 pub fn play_all(seed: u64) -> List<Match> {
@@ -12,6 +13,7 @@ pub fn play_all(seed: u64) -> List<Match> {
   }
 
   claim every game in result { game.season.friendships == result[0].season.friendships }
+  claim every game in result { town.is_roomy(game.season.start) }
 
   var rng = random.new(seed)
   friendships = season.make_friends(edit rng)

@@ -2,7 +2,9 @@
 // places and the tortoises' own ideas.
 import random
 import ./fixed { array_of }
-import ./town { Friendship, Resident, Spot, StreetPlan, house_count, valley_width }
+import ./town {
+  Friendship, Resident, Spot, StreetPlan, are_within, house_count, is_roomy, valley_width,
+}
 
 pub const day_count = 12
 pub const hours_per_day = 8
@@ -71,7 +73,7 @@ pub fn make_friends(edit rng: random.Rng) -> List<Friendship> {
 }
 
 pub fn Season.new(edit rng: random.Rng, friendships: [Friendship]) -> Season {
-  claim result.friendships == friendships
+  claim result.friendships == friendships and is_roomy(result.start)
 
   // allow(slow-guard): it looks at eight houses, once a match.
   Season {
@@ -84,14 +86,44 @@ pub fn Season.new(edit rng: random.Rng, friendships: [Friendship]) -> Season {
 
 // Deals the houses onto a loose grid of three by three plots.
 fn make_village(edit rng: random.Rng) -> StreetPlan {
+  claim is_roomy(result)
+
   var plots = List.filled_by(9, plot => plot)
   rng.shuffle(edit plots)
-  StreetPlan {
-    spots: array_of(house => Spot {
+  prove every i in 0..9 { 0 <= plots[i] < 9 }
+  prove every i in 0..9, j in 0..i { plots[i] != plots[j] }
+  var spots = [Spot { x: 0, y: 0 }; house_count]
+  for house in 0..house_count {
+    invariant every dealt in 0..house { is_on_plot(spots[dealt], plots[dealt]) }
+
+    spots[house] = Spot {
       x: village_edge - plots[house] / 3 * 100 - rng.below(30),
       y: 20 + plots[house] % 3 * 85 + rng.below(18),
-    }),
+    }
   }
+
+  prove is_roomy(StreetPlan { spots }) by {
+    prove every one in 0..house_count, other in 0..house_count {
+      one == other or not are_within(66, spots[one], spots[other])
+    } by {
+      plots_are_apart(spots[one], plots[one], spots[other], plots[other])
+    }
+  }
+
+  StreetPlan { spots }
+}
+
+spec fn is_on_plot(spot: Spot, plot: Int) -> Bool {
+  0 <= village_edge - plot / 3 * 100 - spot.x < 30 and 0 <= spot.y - 20 - plot % 3 * 85 < 18
+}
+
+proof fn plots_are_apart(spot: Spot, plot: Int, other_spot: Spot, other_plot: Int) {
+  require is_on_plot(spot, plot), is_on_plot(other_spot, other_plot), plot >= 0, other_plot >= 0
+  claim plot == other_plot or not are_within(66, spot, other_spot)
+
+  prove plot == other_plot
+    or (spot.x - other_spot.x).abs() > 66
+    or (spot.y - other_spot.y).abs() > 66
 }
 
 // Spreads the patches along the route, so that none overlaps another.

@@ -49,6 +49,17 @@ pub fn StreetPlan.middle(self) -> Spot {
   Spot { x: @spots.sum(spot => spot.x) / house_count, y: @spots.sum(spot => spot.y) / house_count }
 }
 
+// Whether two spots are `paces` apart or less, worked out without any of the code's helpers.
+pub spec fn are_within(paces: Int, from: Spot, to: Spot) -> Bool {
+  (to.x - from.x) * (to.x - from.x) + (to.y - from.y) * (to.y - from.y) <= paces * paces
+}
+
+pub spec fn is_roomy(plan: StreetPlan) -> Bool {
+  every one in 0..house_count, other in 0..house_count {
+    one == other or not are_within(66, plan.spots[one], plan.spots[other])
+  }
+}
+
 pub data Friendship { one: Resident, other: Resident } where Int(one) < Int(other)
 
 pub fn Friendship.new(a: Resident, b: Resident) -> Friendship {

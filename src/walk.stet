@@ -2,7 +2,9 @@
 import ./fixed { array_of }
 import ./habit { Aim, Habit, Outlook }
 import ./season { Forecast, Season, Weather, hours_per_day }
-import ./town { Easting, Resident, Southing, Spot, StreetPlan, elbow_room, house_count }
+import ./town {
+  Easting, Resident, Southing, Spot, StreetPlan, are_within, elbow_room, house_count, is_roomy,
+}
 
 // What each house aimed for during an hour, and where they all stood at the end of it.
 pub data Hour { aims: [Aim; house_count], plan: StreetPlan }
@@ -45,6 +47,28 @@ const headings = [
   (-100, 0),
 ]
 
+// Whether an hour could follow `before`: no tortoise goes further than the weather and the ground
+// under it allow, and one that's resting or waiting doesn't move.
+pub spec fn keeps_pace(season: Season, weather: Weather, before: StreetPlan, hour: Hour) -> Bool {
+  every who: Resident {
+    from = before.spots[Int(who)]
+    to = hour.plan.spots[Int(who)]
+    if hour.aims[Int(who)] is :rest | :wait_for(_) {
+      to == from
+    } else {
+      are_within(who.pace * weather.pace * season.ground_at(from).pace / 10_000, from, to)
+    }
+  }
+}
+
+// Whether each of these hours could follow the last, beginning from `dawn`.
+pub spec fn is_walkable(season: Season, weather: Weather, dawn: StreetPlan, hours: [Hour]) -> Bool {
+  opaque
+  every at, hour in hours {
+    keeps_pace(season, weather, if at == 0 { dawn } else { hours[at - 1].plan }, hour)
+  }
+}
+
 // `friends` has a list for each resident, with the most missed friend first.
 pub fn walk_day(
   season: Season,
@@ -54,12 +78,21 @@ pub fn walk_day(
   friends: [List<Resident>],
 ) -> List<Hour> {
   claim result.size == hours_per_day
+  claim is_walkable(season, forecast.weather, dawn, result)
+  claim if is_roomy(dawn) {
+    every hour in result { is_roomy(hour.plan) }
+  }
+
   claim if habit == :stay {
     every hour in result { hour.plan == dawn }
   }
 
   var hours = List<Hour>(), plan = dawn
   for hour in 0..hours_per_day {
+    invariant hours.size == hour and plan == if hour == 0 { dawn } else { hours[hour - 1].plan }
+    invariant is_walkable(season, forecast.weather, dawn, hours)
+    invariant if is_roomy(dawn) { is_roomy(plan) }
+
     var aims = [Aim.rest; house_count]
     if habit != :stay {
       aims = array_of(house => {
@@ -91,8 +124,17 @@ fn walk_hour(
   before: StreetPlan,
   aims: [Aim; house_count],
 ) -> StreetPlan {
+  claim keeps_pace(season, weather, before, Hour { aims, plan: result })
+  claim if is_roomy(before) { is_roomy(result) }
+
   var plan = before
-  for me in Resident.all.sorted_by(resident => -before.at(resident).x) {
+  order = Resident.all.sorted_by(resident => -before.at(resident).x)
+  prove every i in 0..order.size, j in 0..i { order[i] != order[j] }
+  for at, me in order {
+    invariant every later in at..order.size { plan.at(order[later]) == before.at(order[later]) }
+    invariant keeps_pace(season, weather, before, Hour { aims, plan })
+    invariant if is_roomy(before) { is_roomy(plan) }
+
     toward = goal(aims[Int(me)], me, before) else continue
     stride = me.pace * weather.pace * season.ground_at(before.at(me)).pace / 10_000
     plan.spots[Int(me)] = step(me, plan, toward, stride)
@@ -103,6 +145,8 @@ fn walk_hour(
 
 // Returns none if the tortoise is to stand still.
 fn goal(aim: Aim, me: Resident, plan: StreetPlan) -> Goal? {
+  claim (result is none) == (aim is :rest | :wait_for(_))
+
   here = plan.at(me)
   var wish = match aim {
     :rest | :wait_for(_) => return none
@@ -145,11 +189,19 @@ fn Goal.shift(edit self, from: Spot, to: Spot, paces: Int) {
 fn Goal.squared_distance(self, spot: Spot) -> Int { (@x - spot.x).pow(2) + (@y - spot.y).pow(2) }
 
 // Takes whichever stride, or part of one, ends nearest to `toward` and crowds nobody, if any helps.
-fn step(me: Resident, plan: StreetPlan, toward: Goal, stride: Int) -> Spot {
+fn step(me: Resident, plan: StreetPlan, toward: Goal, stride: Size) -> Spot {
+  claim is_free_step(me, plan, stride, result)
+
   from = plan.at(me)
   var best = from
   for length in [stride, stride * 2 / 3, stride / 3] {
+    invariant is_free_step(me, plan, stride, best)
+
     for (east, south) in headings {
+      invariant is_free_step(me, plan, stride, best)
+
+      prove east * east + south * south <= 10_000
+      proof heading_is_short(east, south, length, stride)
       x = Easting.of(from.x + east * length / 100) else continue
       y = Southing.of(from.y + south * length / 100) else continue
       to = Spot { x, y }
@@ -161,6 +213,31 @@ fn step(me: Resident, plan: StreetPlan, toward: Goal, stride: Int) -> Spot {
   best
 }
 
+spec fn is_free_step(me: Resident, plan: StreetPlan, stride: Int, to: Spot) -> Bool {
+  to == plan.at(me) or (are_within(stride, plan.at(me), to) and is_clear(me, to, plan))
+}
+
+spec fn is_clear(me: Resident, spot: Spot, plan: StreetPlan) -> Bool {
+  every other in 0..house_count {
+    other == Int(me) or not are_within(66, plan.spots[other], spot)
+  }
+}
+
+proof fn heading_is_short(east: Int, south: Int, length: Int, stride: Int) {
+  require east * east + south * south <= 10_000, 0 <= length <= stride
+
+  spec across = east * length / 100
+  spec down = south * length / 100
+  claim across * across + down * down <= stride * stride
+
+  prove 10_000 * across * across <= east * east * length * length
+  prove 10_000 * down * down <= south * south * length * length
+  prove (east * east + south * south) * (length * length) <= 10_000 * (length * length)
+  prove length * length <= stride * stride
+}
+
 fn has_room(me: Resident, spot: Spot, plan: StreetPlan) -> Bool {
+  claim result == is_clear(me, spot, plan)
+
   Resident.all.all(other => other == me or not plan.at(other).is_within(elbow_room, spot))
 }

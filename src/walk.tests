@@ -1,26 +1,24 @@
+import ./journey
 import ./samples { sample_season }
 import ./season { Patch }
 
-fn first_day(season: Season, habit: Habit) -> List<Hour> {
-  friends = Resident.all.map(me => Resident.all.filter(other => other != me))
-  walk_day(season, season.forecasts[0], habit, season.start, friends)
-}
-
-test "no tortoise outruns its pace, moves while it waits or crowds another" (
+test "no tortoise outruns its pace, moves while it waits or crowds another, on any day" (
   seed: u32,
   habit: Habit,
 ) {
   season = sample_season(seed)
   var before = season.start
-  for hour in first_day(season, habit) {
-    for me in Resident.all {
-      here = hour.plan.at(me)
-      expect here.is_within(me.pace * season.forecasts[0].weather.pace / 100, before.at(me))
-      expect hour.plan.spots.count(spot => spot.is_within(elbow_room, here)) == 1
-      if hour.aims[Int(me)] is :rest | :wait_for(_) { expect here == before.at(me) }
-    }
+  for day in journey.travel(season, habit).days {
+    for hour in day.hours {
+      for me in Resident.all {
+        here = hour.plan.at(me)
+        expect here.is_within(me.pace * day.weather.pace / 100, before.at(me))
+        expect hour.plan.spots.count(spot => spot.is_within(66, here)) == 1
+        if hour.aims[Int(me)] is :rest | :wait_for(_) { expect here == before.at(me) }
+      }
 
-    before = hour.plan
+      before = hour.plan
+    }
   }
 }
 
