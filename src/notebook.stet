@@ -1,8 +1,10 @@
 // The naturalist. She writes one note a night, and grows fond of one side. That changes which true
 // thing she picks and what she adds to it, but never the facts.
 import ./contest { Match, Side }
+import ./journey { suppers_shared }
 import ./sighting { Scene, Sighting }
 import ./town
+import ./truth
 
 pub data Note { day: Size, side: Side, sighting: Sighting }
 
@@ -35,6 +37,7 @@ pub fn write(game: Match) -> Notebook {
 pub spec fn is_true(note: Note, game: Match) -> Bool {
   note.day < game.journey(note.side).days.size
     and scene(game, note.side, note.day).happened(note.sighting)
+    and truth.is_fact(note.sighting, scene(game, note.side, note.day))
 }
 
 fn observations(game: Match, day: Size) -> List<Note> {
@@ -50,6 +53,11 @@ fn observations(game: Match, day: Size) -> List<Note> {
 }
 
 fn scene(game: Match, side: Side, day: Size) -> Scene {
+  // It's this town's record, and it ends with this day.
+  claim result.season == game.season and result.days == game.journey(side).days[..day + 1]
+  claim result.rival_score == suppers_shared(game.journey(side.rival()).days, day + 1)
+  claim result.rival_score_before == suppers_shared(game.journey(side.rival()).days, day)
+
   rival = game.journey(side.rival())
   Scene {
     season: game.season,

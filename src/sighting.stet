@@ -3,6 +3,7 @@ import ./journey { Day, pasture }
 import ./season { Ground, Season, day_count, hours_per_day }
 import ./supper
 import ./town { Friendship, Resident, StreetPlan, house_count }
+import ./truth
 
 pub type Sighting =
   | waited(who: Resident, other: Resident)
@@ -34,7 +35,7 @@ pub data Scene { season: read Season, days: [Day], rival_score: Int, rival_score
 
 // Every sighting that's true of the scene. There's always one, since the suppers can be counted.
 pub fn Scene.sightings(self) -> List<Sighting> {
-  claim every sighting in result { @happened(sighting) }
+  claim every sighting in result { @happened(sighting) and truth.is_fact(sighting, self) }
 
   @guesses().filter(sighting => @happened(sighting))
 }
@@ -68,6 +69,8 @@ fn Scene.guesses(self) -> List<Sighting> {
 }
 
 pub fn Scene.happened(self, sighting: Sighting) -> Bool {
+  claim if result { truth.is_fact(sighting, self) }
+
   today = @today()
   dusk = today.dusk()
   number = @days.size - 1
@@ -117,8 +120,12 @@ fn Scene.plan_before(self, day: Int, hour: Int) -> StreetPlan {
 
 // Whether `who` spent two hours or more of that day standing still on account of `other`.
 fn Scene.has_waited(self, day: Int, who: Resident, other: Resident) -> Bool {
+  claim if result { truth.waited(@days[day], who, other) }
+
   var hours = 0
   for at, hour in @days[day].hours {
+    invariant hours <= @days[day].hours[..at].count(done => done.aims[Int(who)] == :wait_for(other))
+
     stood_still = hour.plan.at(who) == @plan_before(day, at).at(who)
     if stood_still and hour.aims[Int(who)] == :wait_for(other) { hours += 1 }
   }
@@ -138,6 +145,8 @@ fn Scene.hours_on(self, ground: Ground, who: Resident) -> Int {
 }
 
 fn in_pasture(plan: StreetPlan) -> List<Resident> {
+  claim every who: Resident { result.has(who) == (plan.at(who).x >= pasture) }
+
   Resident.all.filter(who => plan.at(who).x >= pasture)
 }
 
