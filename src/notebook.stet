@@ -22,6 +22,10 @@ pub fn write(game: Match) -> Notebook {
   claim result.notes.size == game.length()
   claim every day, note in result.notes { note.day == day and is_true(note, game) }
 
+  // She falls for the town that's behind after three days, or for blue if they're level.
+  claim (result.favourite == :red)
+    == (suppers_shared(game.journey(:red).days, 3) < suppers_shared(game.journey(:blue).days, 3))
+
   favourite = underdog(game)
   var notes = List<Note>()
   for day in 0..game.length() {

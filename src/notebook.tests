@@ -41,6 +41,53 @@ test "a note about the lead gives both towns' real scores" {
   expect leads > 0
 }
 
+test "she falls for the town that's behind after three days, or for blue if they're level" {
+  var leads = Set<Int>()
+  for seed in 0..4 {
+    for (blue, red) in [(Habit.slowest, Habit.middle), (:middle, :slowest), (:middle, :middle)] {
+      game = contest.play(sample_season(u32(seed)), blue, red)
+      totals = Side.all.map(side => game.journey(side).days[..3].sum(day => day.suppers.size))
+      expect write(game).favourite == if totals[0] > totals[1] { Side.red } else { Side.blue }
+      leads.add((totals[0] - totals[1]).sign())
+    }
+  }
+
+  expect leads == Set.of([-1, 0, 1])
+}
+
+test "her last word goes by how her favourite did" {
+  favourite = each(Side.all)
+  book = Notebook { favourite, notes: [] }
+  expect book.last_word(match_of(favourite, :middle, :neighbour))
+    == "As any impartial observer would have hoped."
+  expect book.last_word(match_of(favourite, :neighbour, :middle))
+    == "The method is clearly at fault."
+  expect book.last_word(match_of(favourite, :middle, :middle))
+    == "Morally, a win for the {favourite}."
+  expect book.last_word(match_of(favourite, :stay, :stay)) == "I think I shall take up ferns."
+}
+
+// In this season, making for the middle beats following a neighbour.
+fn match_of(side: Side, mine: Habit, theirs: Habit) -> Match {
+  (blue, red) = if side == :blue { (mine, theirs) } else { (theirs, mine) }
+  contest.play(sample_season(1), blue, red)
+}
+
+test "her remarks take her favourite's part, in good news and bad" {
+  favourite = each(Side.all)
+  book = Notebook { favourite, notes: [] }
+  (day, remarks) = each(
+    (3, ["I merely note it.", "It could happen to anyone.", "Competent.", "Noted."]),
+    (6, ["Well done, them.", "I blame the terrain.", "Rather showy.", "I say nothing."]),
+    (9, ["My clever ones!", "Courage, my dears.", "Luck.", "What a pity."]),
+  )
+
+  for at, side in [favourite, favourite.rival()] {
+    expect book.words(Note { day, side, sighting: :nobody_alone }).ends_with(remarks[2 * at])
+    expect book.words(Note { day, side, sighting: :ran_out }).ends_with(remarks[2 * at + 1])
+  }
+}
+
 test "she begins with bare facts, and ends with opinions" {
   book = Notebook { favourite: :blue, notes: [] }
   note = Note { day: 0, side: :blue, sighting: :waited_again(:bakery, :widower) }
