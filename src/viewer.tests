@@ -1,0 +1,142 @@
+// Reads a drawing back as a viewer would, so that a test can ask what's on show at some moment.
+import html
+import ./contest { Match, Side }
+import ./league
+import ./notebook
+import ./page
+
+// The whole page for a match, so that its tests also cover how the parts are put together.
+pub fn page_of(game: Match) -> Picture {
+  Picture(page.draw(game, notebook.write(game), league.standings([game]), 0))
+}
+
+pub type Picture { elements: List<Element> }
+
+data Element { tag: html.Tag, parent: Int?, text: Text = "", animations: List<Animation> = [] }
+data Animation { attribute: Text, times: List<Int>, values: List<List<F64>> }
+
+// An element as it looks at one moment, with all that it takes from the elements around it.
+pub data Mark {
+  tag: read html.Tag,
+  text: Str,
+  section: Text,  // the nearest id
+  colour: Side?,  // none if it's in neither town's pencil
+  x: Int,         // in paces on a sheet, and otherwise from the corner of the page
+  y: Int,
+  opacity: Int,  // in percent
+  points: List<Int>,
+}
+
+pub fn Mark.get(self, attribute: Str) -> Str { @tag.get(attribute) else "" }
+pub fn Mark.uses(self, shape: Str) -> Bool { @tag.get("href")?.trim_prefix("#") == shape }
+
+// Where a town's sheet is on the page.
+pub fn sheet_of(marks: [Mark], side: Side) -> read Mark {
+  marks.first_where(mark => mark.get("id") == "{side}-sheet") else panic("each town has a sheet")
+}
+
+pub fn Picture.new(svg: Str) -> Picture {
+  var elements = List<Element>(), open = List<Int>()
+  for token in html.tokens(svg) {
+    match token {
+      :start(tag) if tag.get("keytimes") is not none =>
+        elements[open[open.size - 1]].animations.push(Animation(tag))
+      :start(tag) => {
+        elements.push(Element { tag, parent: open.last() })
+        if not tag.is_self_closing { open.push(elements.size - 1) }
+      }
+      :end(_) => _ = open.pop()
+      :text(text) => for at in open {
+        if elements[at].tag.name is "text" | "tspan" { elements[at].text.add(text) }
+      }
+      :comment(_) => {}
+    }
+  }
+
+  Picture { elements }
+}
+
+// All that can be seen `ms` into the replay, or with none, in a viewer that can't animate.
+pub fn Picture.at(self, ms: Int?) -> List<Mark> {
+  var marks = List<Mark>()
+  for element in @elements {
+    around = element.parent.map(at => marks[at])
+    marks.push(element.mark(around, ms))
+  }
+
+  marks.filter(mark => mark.opacity > 0)
+}
+
+fn Element.mark(self, around: Mark?, ms: Int?) -> Mark {
+  from self
+
+  (left, top) = if around is some(outer) and outer.tag.name != "svg" {
+    (outer.x, outer.y)
+  } else {
+    (0, 0)
+  }
+
+  shift = @numbers("transform", ms)
+  opacity = @numbers("opacity", ms).first() else 1.0
+  class = @tag.get("class") else ""
+  Mark {
+    tag: @tag,
+    text: @text,
+    section: if @tag.get("id") is some(id) { id } else { around?.section else "" },
+    colour: if class == "faint" { none } else { Side.from_name(class) else around?.colour },
+    x: left + rounded((shift.get(0) else 0.0) + (@numbers("x", ms).first() else 0.0)),
+    y: top + rounded((shift.get(1) else 0.0) + (@numbers("y", ms).first() else 0.0)),
+    opacity: rounded(F64(around?.opacity else 100) * opacity),
+    points: @numbers(if @tag.name == "svg" { "viewbox" } else { "points" }, ms).map(rounded),
+  }
+}
+
+// An attribute's numbers. Of a transform, only the shift is read.
+fn Element.numbers(self, attribute: Str, ms: Int?) -> List<F64> {
+  if ms is some(now)
+      and @animations.first_where(it => it.attribute == attribute) is some(animation) {
+    return animation.at(now)
+  }
+
+  value = @tag.get(attribute) else return []
+  if attribute != "transform" { return parse_numbers(value) }
+  shift = value.strip_prefix("translate(") else return []
+  parse_numbers(shift.cut(')').0)
+}
+
+fn Animation.new(tag: html.Tag) -> Animation {
+  duration = parse_numbers((tag.get("dur") else "").trim_suffix("ms"))[0]
+  name = if tag.get("type") == "rotate" { "rotate" } else { tag.get("attributename") else "" }
+  Animation {
+    attribute: name.lower_ascii(),
+    times: parse_numbers((tag.get("keytimes") else "").replace(";", " "))
+      .map(share => rounded(share * duration)),
+    values: (tag.get("values") else "").split(';').map(value => parse_numbers(value)),
+  }
+}
+
+fn Animation.at(self, ms: Int) -> List<F64> {
+  key = @times.find_last_where(time => time <= ms) else panic("an animation starts at 0")
+  share = F64(ms - @times[key]) / F64(@times[key + 1] - @times[key])
+  (from, to) = (@values[key], @values[key + 1])
+  List.filled_by(from.size, at => from[at] + (to[at] - from[at]) * share)
+}
+
+fn parse_numbers(text: Str) -> List<F64> {
+  text.replace(",", " ").words().map(word => word.to_float() else panic("it's a number"))
+}
+
+fn rounded(number: F64) -> Int { number.round().to_int() else panic("it's finite") }
+
+test "a mark takes its place, colour and opacity from the groups around it" {
+  picture = Picture("""
+    <svg><g id="note" class="red" transform="translate(10 20)" opacity="0.5">
+    <animate attributeName="opacity" dur="1000ms" keyTimes="0;0.2;0.4;1" values="0;0;0.5;0.5"/>
+    <text x="1" y="2">Day <tspan class="blue">one</tspan></text></g></svg>
+    """)
+  expect picture.at(200).size == 1
+  expect picture.at(300)[1..].map(mark => mark.opacity) == [25, 25, 25]
+  [_, _, text, span] = picture.at(none) else panic("there are four elements")
+  expect (text.text, text.section, text.x, text.y, text.opacity) == ("Day one", "note", 11, 22, 50)
+  expect text.colour == :red and span.colour == :blue
+}
