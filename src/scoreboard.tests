@@ -1,0 +1,110 @@
+import ./habit { Habit }
+import ./samples { sample_season }
+import ./timeline { dusk, loop_ms }
+import ./viewer { Mark, page_of, sheet_of }
+
+// What's written just above a town's sheet, in any colour.
+fn heading_of(marks: [Mark], side: Side) -> List<Mark> {
+  top = sheet_of(marks, side).y
+  marks.filter(mark => mark.section == "" and mark.x < 1000 and top - 30 < mark.y < top)
+}
+
+fn texts(marks: [Mark]) -> List<Text> {
+  marks.filter(mark => mark.tag.name == "text").map(mark => Text(mark.text))
+}
+
+// A moment when a day's walk is over and nobody has set out to supper, and one when they've all
+// arrived.
+fn before_supper(day: Int) -> Int { dusk(day) }
+fn after_supper(day: Int) -> Int { dawn(day + 1) - 1 }
+
+test "each sheet is headed with its own habit, hay and running total, in its own colour" (
+  seed: u32,
+  blue: Habit,
+  red: Habit,
+) {
+  game = contest.play(sample_season(seed), blue, red)
+  picture = page_of(game)
+  for day in 0..game.length() {
+    for (ms, nights) in [(before_supper(day), day), (after_supper(day), day + 1)] {
+      marks = picture.at(ms)
+      for (side, habit) in [(Side.blue, blue), (Side.red, red)] {
+        past = game.journey(side).days.first_items(nights)
+        total = past.sum(night => night.suppers.size).with_noun("supper", "suppers")
+        heading = heading_of(marks, side)
+        expect heading.all(mark => mark.colour != side.rival())
+        expect texts(heading.filter(mark => mark.colour == side))
+            .filter(text => not text.starts_with("("))
+          == [Text(habit.title), total]
+
+        // An eaten bale is left as a ghost.
+        bales = heading.filter(mark => mark.uses("bale"))
+        expect bales.size == 6
+        expect bales.count(bale => bale.opacity > 20) == max(past.last()?.hay else 6, 0)
+      }
+    }
+  }
+}
+
+test "the calendar gives each day's weather, and each town's suppers once they've been had" (
+  seed: u32,
+  blue: Habit,
+  red: Habit,
+) {
+  game = contest.play(sample_season(seed), blue, red)
+  picture = page_of(game)
+  dates = List.filled_by(game.length(), day => "{day + 1}, {game.season.forecasts[day].weather}")
+  scores = List.filled_by(game.length(), day => {
+    Side.all.map(
+      side => game.journey(side).days.get(day).map(night => "{night.suppers.size}") else "out"
+    )
+  })
+
+  for day in 0..game.length() {
+    for (ms, nights) in [(before_supper(day), day), (after_supper(day), day + 1)] {
+      marks = picture.at(ms)
+      top = sheet_of(marks, :blue).y + sheet.height
+      boxes = marks.filter(mark => mark.section == "" and mark.x < 1000 and top < mark.y < top + 50)
+      date_row = boxes.filter(mark => mark.text.contains(", "))
+      score_row = boxes.filter(mark => mark.text.contains(" : "))
+      expect texts(date_row) == dates
+      expect texts(score_row) == scores[..nights].map(pair => pair.join(" : "))
+      expect score_row.map(mark => mark.x) == date_row[..nights].map(mark => mark.x)
+      expect boxes.filter(mark => mark.uses("ring")).map(ring => ring.x) == [date_row[day].x]
+      for at, side in Side.all {
+        expect boxes.filter(mark => mark.colour == side).map(mark => Text(mark.text))
+          == scores[..nights].map(pair => pair[at])
+      }
+    }
+  }
+}
+
+test "the verdict waits for the last supper, and ends with her last word in her favourite's colour" (
+  seed: u32,
+  blue: Habit,
+  red: Habit,
+) {
+  game = contest.play(sample_season(seed), blue, red)
+  book = notebook.write(game)
+  picture = page_of(game)
+  expect not picture.at(suppertime(game.length() - 1)).any(mark => mark.section == "verdict")
+
+  verdict = picture.at(loop_ms - 1).filter(mark => mark.section == "verdict")
+  expect texts(verdict) == ["{game.verdict()} {book.last_word(game)}"]
+  expect verdict.map(mark => mark.colour) == [none, book.favourite]
+}
+
+test "her endearments go to her favourite alone, one more every three days" {
+  (blue, red) = each((Habit.neighbour, Habit.middle), (:middle, :neighbour))
+  game = contest.play(sample_season(1), blue, red)
+  favourite = notebook.write(game).favourite
+  picture = page_of(game)
+  for day in 0..12 {
+    marks = picture.at(after_supper(day))
+    for side in Side.all {
+      count = if side == favourite { day / 3 } else { 0 }
+      expect texts(heading_of(marks, side)).filter(text => text.starts_with("("))
+        == ["(promising)", "(rather dear)", "(mine)"][..count].map(text => Text(text))
+    }
+  }
+}
