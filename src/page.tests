@@ -1,5 +1,7 @@
 import ./habit { Habit }
 import ./samples { sample_season }
+import ./timeline { loop_ms }
+import ./viewer { page_of }
 
 test "any match can be drawn, with its standings, notes and verdict, however early it ends" (
   seed: u32,
@@ -13,5 +15,26 @@ test "any match can be drawn, with its standings, notes and verdict, however ear
   expect picture.contains("Standings") and picture.contains("id=\"verdict\"")
   for side in contest.Side.all {
     expect picture.contains(">{game.journey(side).score().with_noun("supper", "suppers")}</text>")
+  }
+}
+
+test "a viewer that can't animate shows what the replay ends on" (
+  seed: u32,
+  blue: Habit,
+  red: Habit,
+) {
+  picture = page_of(contest.play(sample_season(seed), blue, red))
+  (still, ending) = (picture.at(none), picture.at(loop_ms - 1))
+  expect still.size == ending.size
+  for at, mark in still { expect mark == ending[at] }
+}
+
+test "every shape and paint that the page names is there, once" (seed: u32) {
+  picture = page_of(contest.play(sample_season(seed), :slowest, :middle))
+  ids = picture.attributes("id")
+  expect Set.of(ids).size == ids.size
+  paints = picture.attributes("fill").filter(fill => fill.starts_with("url("))
+  for link in picture.attributes("href") + paints {
+    expect ids.has(link.trim_prefix("url(").trim_prefix("#").trim_suffix(")"))
   }
 }

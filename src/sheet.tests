@@ -1,7 +1,7 @@
 import ./habit { Habit }
 import ./samples { sample_season }
 import ./season { Weather }
-import ./viewer { page_of, sheet_of }
+import ./viewer { Mark, page_of, sheet_of }
 
 test "the frame shows every house whole, however scattered the town" (plan: town.StreetPlan) {
   view = frame(plan.spots)
@@ -38,5 +38,52 @@ test "both sheets have the match's ground, and each day's own sky while their to
         .filter(mark => mark.section == "ground" and mark.get("class") == "label")
         .map(label => (label.text, label.x))
       == game.season.patches.map(patch => (patch.ground.name, Int(patch.middle.x)))
+  }
+}
+
+fn places(marks: [Mark]) -> List<(Int, Int)> { marks.map(mark => (mark.x, mark.y)) }
+
+// The two doors that each trail joins, in order, since either friend may make the walk.
+fn trails(marks: [Mark]) -> List<List<(Int, Int)>> {
+  marks.filter(mark => mark.get("class") == "trail").map(trail => {
+    [trail.points[..2], trail.points.last_items(2)].map(end => (end[0], end[1])).sorted()
+  })
+}
+
+test "each night, a sheet shows its own town, the frost, and the lights of that night's suppers" (
+  seed: u32,
+  blue: Habit,
+  red: Habit,
+) {
+  game = contest.play(sample_season(seed), blue, red)
+  picture = page_of(game)
+  for number in 0..game.length() {
+    noon = picture.at(hour_start(number, 4))
+    night = picture.at(dawn(number + 1) - 1)
+    for side in Side.all {
+      // A town that has run out stays as it was on its last night.
+      days = game.journey(side).days
+      last = min(number, days.size - 1)
+      doors = days[last].dusk().spots.map(spot => (Int(spot.x), Int(spot.y)))
+      suppers =
+        days[last].suppers.map(pair => [doors[Int(pair.one)], doors[Int(pair.other)]].sorted())
+
+      marks = night.filter(mark => mark.section == "{side}-sheet")
+      expect marks.all(mark => mark.colour == side)
+      expect places(marks.filter(mark => mark.get("data-house") != "")) == doors
+      expect marks.filter(mark => mark.tag.get("data-frost") is not none).map(frost => frost.x)
+        == [68 + 112 * last]
+      expect trails(marks) == suppers
+      expect places(marks.filter(mark => mark.uses("glow")))
+        == doors.filter(door => suppers.any(ends => ends.has(door)))
+
+      [left, top, across, down] = sheet_of(night, side).points else panic("it has a viewBox")
+      expect doors.all(((x, y)) => left < x < left + across and top < y < top + down)
+      if number == last {
+        expect not noon.any(
+          mark => mark.colour == side and (mark.uses("glow") or mark.get("class") == "trail")
+        )
+      }
+    }
   }
 }

@@ -56,6 +56,11 @@ pub fn Picture.new(svg: Str) -> Picture {
   Picture { elements }
 }
 
+// This attribute of every element that has it, whether or not it's on show.
+pub fn Picture.attributes(self, name: Str) -> List<Str> {
+  @elements.filter_map(element => element.tag.get(name))
+}
+
 // All that can be seen `ms` into the replay, or with none, in a viewer that can't animate.
 pub fn Picture.at(self, ms: Int?) -> List<Mark> {
   var marks = List<Mark>()
