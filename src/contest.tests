@@ -31,6 +31,8 @@ test "the verdict names each way that a match can end" {
   game = play(season, :neighbour, :middle)
   expect game.verdict()
     == "“Make for the middle” wins, by {game.red.score()} suppers to {game.blue.score()}."
+  expect play(season, :middle, :neighbour).verdict() == game.verdict()
+  expect play(season, :middle, :stay).verdict() == play(season, :stay, :middle).verdict()
   expect play(season, :middle, :middle).verdict()
     == "A dead heat, at {game.red.score()} suppers each."
   expect play(season, :stay, :middle).verdict()

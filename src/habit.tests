@@ -39,3 +39,11 @@ test "calls on the nearest friend begin after lunch" {
 
 expect Habit.middle.aim(from(:post)) == :gather
 expect Habit.stay.aim(from(:post)) == :rest
+
+test "with nobody in sight, every house but a stay-at-home just marches" (me: Resident) {
+  apart = StreetPlan { spots: array_of(house => Spot { x: house * 111, y: 0 }) }
+  for habit in Habit.all {
+    expect habit.aim(Outlook { ..from(me), hour: 7, weather: :fog, now: apart })
+      == if habit == :stay { Aim.rest } else { Aim.march }
+  }
+}

@@ -1,3 +1,4 @@
+import ./habit { Aim, Outlook }
 import ./samples { sample_season }
 
 test "a town that stands still runs out within four nights, wherever it starts" (seed: u32) {
@@ -38,4 +39,28 @@ test "a friend who has never come to supper is missed most" {
   friendships = [Resident.twins, :post, :library].map(friend => Friendship(:bakery, friend))
   days = [Day { ..day, suppers: [friendships[1]] }, Day { ..day, suppers: [friendships[0]] }]
   expect friends_by_longing(:bakery, friendships, days) == [:library, :post, :twins]
+}
+
+test "a tortoise has its whim first, and then the habit steers by that day's town" (
+  seed: u32,
+  habit: Habit,
+) {
+  season = sample_season(seed)
+  days = travel(season, habit).days
+  var now = season.start
+  for number, day in days {
+    last_night = now
+    for hour, record in day.hours {
+      for me in Resident.all {
+        whim = season.forecasts[number].whims[Int(me)]
+        friends = friends_by_longing(me, season.friendships, days[..number])
+        outlook = Outlook { me, hour, weather: day.weather, now, last_night, friends }
+        has_whim = hour < whim.hours and habit != :stay
+        expect record.aims[Int(me)]
+          == if has_whim { Aim.wander(whim.toward) } else { habit.aim(outlook) }
+      }
+
+      now = record.plan
+    }
+  }
 }

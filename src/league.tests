@@ -11,6 +11,12 @@ test "every two habits meet once, in a town with the same friendships" {
   }
 
   expect matches.all(game => game.season.friendships == matches[0].season.friendships)
+
+  // Each pairing has its own ground and weather.
+  for at, game in matches {
+    expect matches[..at].all(other => other.season.patches != game.season.patches)
+    expect matches[..at].all(other => other.season.forecasts != game.season.forecasts)
+  }
 }
 
 test "the standings add up, in order, and standing still comes last" {

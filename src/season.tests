@@ -24,3 +24,13 @@ test "the ground is rough inside a patch, and meadow outside" {
   expect season.ground_at(Spot { x: 550, y: 100 }) == :marsh
   expect season.ground_at(Spot { x: 551, y: 100 }) == :meadow
 }
+
+test "a whim lasts five hours at most, and no two patches overlap" (seed: u32) {
+  season = sample_season(seed)
+  expect season.forecasts.all(forecast => forecast.whims.all(whim => 0 <= whim.hours <= 5))
+  for at, patch in season.patches {
+    expect not season.patches[..at].any(
+      other => other.middle.is_within(other.radius + patch.radius, patch.middle)
+    )
+  }
+}
