@@ -2,8 +2,10 @@
 """Runs the built program, and referees the match again from nothing but the SVG that it saves.
 
 The houses' animation says where everyone stopped. From that, this works out who should have had
-supper, and compares the lantern trails, the scores, the verdict and the notes.
+supper, and compares the lantern trails, the scores, the verdict and the notes. It also adds up the
+league again from the printed results, and checks that the picture and the print agree.
 """
+import collections
 import math
 import os
 import re
@@ -131,6 +133,47 @@ def is_true(fact, day, town, rival):
     return "steered by" in fact or "hours in the" in fact
 
 
+def read_results(printed):
+    """Each match as two (habit, suppers, ran out), with blue first."""
+    lines = re.findall(r"^(.+?) +(\d+)(\*?)  v  (\d+)(\*?) +(.+)$", printed, re.M)
+    return [((blue, int(blues), bool(blue_out)), (red, int(reds), bool(red_out)))
+            for blue, blues, blue_out, reds, red_out, red in lines]
+
+
+def add_up(results):
+    """Each habit's won, drew, lost, ran out, suppers and points."""
+    table = collections.defaultdict(collections.Counter)
+    for match in results:
+        for (habit, suppers, is_out), (_, theirs, are_they_out) in [match, match[::-1]]:
+            won = not is_out and (are_they_out or suppers > theirs)
+            drew = not is_out and not are_they_out and suppers == theirs
+            table[habit].update(won=int(won), drew=int(drew), lost=int(not won and not drew),
+                                out=int(is_out), suppers=suppers, points=2 * won + drew)
+    return table
+
+
+def check_standings(results, printed, page):
+    table = add_up(results)
+    pairings = {frozenset([blue[0], red[0]]) for blue, red in results}
+    assert len(table) == 7 and len(results) == len(pairings) == 21
+
+    lines = [re.split(" {2,}", line) for line in printed.split("\n\n")[1].splitlines()[1:]]
+    order = [line[0] for line in lines]
+    merits = [(table[habit]["points"], table[habit]["suppers"]) for habit in order]
+    assert sorted(order) == sorted(table) and merits == sorted(merits, reverse=True)
+
+    def rows(columns):
+        return [[habit, *(str(table[habit][name]) for name in columns.split())] for habit in order]
+
+    assert lines == rows("won drew lost out suppers points")
+    drawn = page.find(".//*[@id='standings']").findall(SVG + "g")[1:]
+    assert [[cell.text for cell in row] for row in drawn] == rows("won drew lost suppers points")
+
+
+def heading(page, side):
+    return page.find(f".//*[@id='{side}-sheet']/../..").find(f"{SVG}g/{SVG}text").text
+
+
 def referee(seed):
     command = [os.environ["PROGRAM"], "--seed", str(seed), "--out", "replay.svg"]
     printed = subprocess.run(command, check=True, capture_output=True, encoding="utf-8").stdout
@@ -155,13 +198,22 @@ def referee(seed):
     finished = re.findall(r" (\d+)  v  (\d+) ", printed)
     assert high - low == min(abs(int(one) - int(other)) for one, other in finished)
 
+    # The sheets are headed with the habits that really scored what those sheets show.
+    results = read_results(printed)
+    check_standings(results, printed, page)
+    habits = heading(page, "blue"), heading(page, "red")
+    assert ((habits[0], blue.score(DAYS), False), (habits[1], red.score(DAYS), False)) in results
+    assert "The closest match: “{}” (blue) v “{}” (red)".format(*habits) in printed
+    assert low == high or verdict.startswith(f"“{habits[red.score(DAYS) == high]}” wins")
+    assert verdict in printed and f"The closest match of season {seed}." in texts
+
     notes = having(page, "data-note")
     assert len(notes) == DAYS
     for day, note in enumerate(notes):
         words = " ".join(line.text for line in note.iter(SVG + "text"))
         date, fact = words.replace(". Hay", ", hay").rstrip(".").split(". ")[:2]
         towns = (blue, red) if note.get("class") == "blue" else (red, blue)
-        assert date == f"Day {NUMBERS[day + 1]}" and words in printed
+        assert date == f"Day {NUMBERS[day + 1]}" and f"  {note.get('class'):4}  {words}\n" in printed
         assert is_true(fact, day, *towns), words
 
 
