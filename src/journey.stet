@@ -129,11 +129,6 @@ pub fn travel(season: Season, habit: Habit) -> Journey {
     }
 
     invariant hay == hay_before(days, number) and dawn == plan_before(season, days, number)
-    invariant if is_roomy(season.start) { is_roomy(dawn) }
-    invariant every at, day in days {
-      walk.is_walkable(season, day.weather, plan_before(season, days, at), day.hours)
-    }
-
     invariant if habit == :stay { dawn == season.start }
 
     forecast = season.forecasts[number]

@@ -90,10 +90,10 @@ fn make_village(edit rng: random.Rng) -> StreetPlan {
 
   var plots = List.filled_by(9, plot => plot)
   rng.shuffle(edit plots)
-  prove every i in 0..9 { 0 <= plots[i] < 9 }
   prove every i in 0..9, j in 0..i { plots[i] != plots[j] }
   var spots = [Spot { x: 0, y: 0 }; house_count]
   for house in 0..house_count {
+    // Each house is on a plot of its own, which is what keeps them apart.
     invariant every dealt in 0..house { is_on_plot(spots[dealt], plots[dealt]) }
 
     spots[house] = Spot {

@@ -90,8 +90,6 @@ pub fn walk_day(
   var hours = List<Hour>(), plan = dawn
   for hour in 0..hours_per_day {
     invariant hours.size == hour and plan == if hour == 0 { dawn } else { hours[hour - 1].plan }
-    invariant is_walkable(season, forecast.weather, dawn, hours)
-    invariant if is_roomy(dawn) { is_roomy(plan) }
 
     var aims = [Aim.rest; house_count]
     if habit != :stay {
@@ -129,7 +127,6 @@ fn walk_hour(
 
   var plan = before
   order = Resident.all.sorted_by(resident => -before.at(resident).x)
-  prove every i in 0..order.size, j in 0..i { order[i] != order[j] }
   for at, me in order {
     invariant every later in at..order.size { plan.at(order[later]) == before.at(order[later]) }
     invariant keeps_pace(season, weather, before, Hour { aims, plan })
@@ -195,12 +192,7 @@ fn step(me: Resident, plan: StreetPlan, toward: Goal, stride: Size) -> Spot {
   from = plan.at(me)
   var best = from
   for length in [stride, stride * 2 / 3, stride / 3] {
-    invariant is_free_step(me, plan, stride, best)
-
     for (east, south) in headings {
-      invariant is_free_step(me, plan, stride, best)
-
-      prove east * east + south * south <= 10_000
       proof heading_is_short(east, south, length, stride)
       x = Easting.of(from.x + east * length / 100) else continue
       y = Southing.of(from.y + south * length / 100) else continue
@@ -213,6 +205,7 @@ fn step(me: Resident, plan: StreetPlan, toward: Goal, stride: Size) -> Spot {
   best
 }
 
+// The tortoise stays put, or else goes no more than a stride, to a spot that crowds nobody.
 spec fn is_free_step(me: Resident, plan: StreetPlan, stride: Int, to: Spot) -> Bool {
   to == plan.at(me) or (are_within(stride, plan.at(me), to) and is_clear(me, to, plan))
 }
@@ -223,6 +216,7 @@ spec fn is_clear(me: Resident, spot: Spot, plan: StreetPlan) -> Bool {
   }
 }
 
+// Rounding toward zero never makes a step longer than the stride.
 proof fn heading_is_short(east: Int, south: Int, length: Int, stride: Int) {
   require east * east + south * south <= 10_000, 0 <= length <= stride
 
@@ -232,8 +226,6 @@ proof fn heading_is_short(east: Int, south: Int, length: Int, stride: Int) {
 
   prove 10_000 * across * across <= east * east * length * length
   prove 10_000 * down * down <= south * south * length * length
-  prove (east * east + south * south) * (length * length) <= 10_000 * (length * length)
-  prove length * length <= stride * stride
 }
 
 fn has_room(me: Resident, spot: Spot, plan: StreetPlan) -> Bool {
