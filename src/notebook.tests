@@ -109,3 +109,38 @@ test "her notes are varied, and turn more and more to her favourite" {
 
   expect late > early
 }
+
+test "once she's partial, she prefers her favourite's good news and its rival's bad news" {
+  pair = town.Friendship(:library, :twins)
+  good: List<Sighting> = [
+    :waited(:post, :twins),
+    :waited_again(:post, :twins),
+    :steered_by(:post, :twins),
+    :arrived(:post),
+    :first_supper(pair),
+    :reunion(pair, 3),
+    :streak(pair, 3),
+    :nobody_alone,
+    :took_lead(2, 1),
+    :tally(1),
+  ]
+  bad: List<Sighting> = [
+    :strayed(:post, :north),
+    :bogged(:post, :marsh, 4),
+    :alone(:post, 2),
+    :near_miss(pair, 1),
+    :rained_off(pair),
+    :ate_hay(1, 5),
+    :ran_out,
+  ]
+
+  for sighting in good + bad {
+    // How much more it appeals to her on the last day than on the first.
+    gains = Side.all.map(side => {
+      appeal(Note { day: 11, side, sighting }, :blue, [])
+        - appeal(Note { day: 0, side, sighting }, :blue, [])
+    })
+
+    expect gains == if good.has(sighting) { [6, 0] } else { [3, 3] }
+  }
+}

@@ -43,6 +43,8 @@ test "both sheets have the match's ground, and each day's own sky while their to
 
 fn places(marks: [Mark]) -> List<(Int, Int)> { marks.map(mark => (mark.x, mark.y)) }
 
+fn is_darkness(mark: Mark) -> Bool { mark.get("fill") == "#4a55c8" }
+
 // The two doors that each trail joins, in order, since either friend may make the walk.
 fn trails(marks: [Mark]) -> List<List<(Int, Int)>> {
   marks.filter(mark => mark.get("class") == "trail").map(trail => {
@@ -76,6 +78,13 @@ test "each night, a sheet shows its own town, the frost, and the lights of that 
       expect trails(marks) == suppers
       expect places(marks.filter(mark => mark.uses("glow")))
         == doors.filter(door => suppers.any(ends => ends.has(door)))
+
+      // Each earlier night's street plan is left faintly on the paper.
+      expect places(marks.filter(mark => mark.uses("plot")))
+        == days[..last].flat_map(day => day.dusk().spots.map(spot => (Int(spot.x), Int(spot.y))))
+
+      expect marks.count(mark => is_darkness(mark)) == 1
+      expect noon.any(mark => mark.colour == side and is_darkness(mark)) == (number > last)
 
       [left, top, across, down] = sheet_of(night, side).points else panic("it has a viewBox")
       expect doors.all(((x, y)) => left < x < left + across and top < y < top + down)
