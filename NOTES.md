@@ -25,8 +25,9 @@
   A match in which a town ran out is replayed only if every match had one.
 - A seed gives the town thirteen friendships for the whole league. Everyone has at least two, and
   the bakery and the widower are always friends. The default seed is 104.
-- Rain and fog shorten the walk to supper. Cold, scree, clover and marsh slow a tortoise, and warmth
-  speeds it up. A house with nobody in sight to steer by, as happens in fog, just marches.
+- Rain and fog shorten the walk to supper, and slow a tortoise a little. Cold, scree, clover and
+  marsh slow it more, and warmth speeds it up. A house with nobody in sight to steer by, as happens
+  in fog, just marches.
 - Each morning a tortoise may please itself for up to five hours before the habit takes over, and
   does so in both towns alike. Under "Stay where it's nice" it doesn't even do that.
 - Tortoises stay in the valley, and more than 66 paces from each other.

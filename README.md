@@ -30,18 +30,41 @@ finer rules.
 
 ## What's proved, and what's tested
 Proved, for every run that finishes:
-- Both towns in a match travel through the same ground, weather and friendships.
-- Each night's suppers are exactly those of the friends who ended that day within walking distance,
-  and no weather sends anyone further than their slippers go.
-- A town that runs out of grazing loses. Between two that don't, more suppers wins.
-- A town that doesn't run out has walked all twelve days, and has got at least one house into the
+- **The league.** Every two habits meet once, and none meets itself. All matches have the same
+  friendships, and both towns in a match travel through the same ground and weather.
+- **The walk.** In every hour of every day, no tortoise goes further than its pace allows in that
+  weather and on that ground, and none moves while it waits. Each hour ends with them all more than
+  66 paces apart. These are only limits: where a tortoise chooses to go is only tested.
+- **Suppers.** Each night's are exactly those of the friends who ended that day within walking
+  distance, and no weather sends anyone further than their slippers go. A town's score is the number
+  of its suppers. That no friendship is listed twice is only tested.
+- **Hay.** A town starts with six bales, and loses one for each tortoise that ends a day behind the
+  frost. It runs out, and stops, on the first night that it's short. It never runs out on a night
+  when it's all ahead of the frost, and always does if it's all behind.
+- **Winning.** A town that runs out of grazing loses. Between two that don't, more suppers wins. A
+  town that doesn't run out has walked all twelve days, and has got at least one house into the
   pasture. "Stay where it's nice" always runs out, and never wins or draws.
-- Of the matches that both towns finished, the one that's picked has the smallest margin.
+- **The standings.** Each habit has one row, which adds up its own wins, draws, losses, times run
+  out and suppers. The rows are in order of points, and then of suppers.
+- **The closest match.** Of the matches that both towns finished, the one that's picked has the
+  smallest margin, and of those, was closest night by night.
+- **The naturalist** falls for the town that's behind after three days, or for blue if they're level.
 
 Checked on every run: each day gets one note, which is picked only from statements that pass a check
-against the record of that town's day. It's proved that no note skips that check. The check itself,
-and the wording, are only tested. The remarks that the naturalist adds are her own opinions.
+against the record of that town's day. It's proved that no note skips that check, and that whatever
+passes it is true of that record, in the sense that src/truth.stet gives each kind of note. That
+there's always something to say, and the wording, are only tested. The remarks that the naturalist
+adds are her own opinions.
 
-Only tested: the habits, the tortoises' walk, the count of hay, that every pair of habits meets once,
-the sums in the standings, and everything that's printed or drawn. test/replay.py referees the match
-again from the saved SVG alone, and compares the trails, the scores and most kinds of note.
+The proofs take the tables of paces, slippers, weather and ground as given, and which ground is under
+a spot is only tested. They stop at the record of each match, so they say nothing of how it's shown.
+
+Only tested: the habits, the whims, how a season is dealt, which true thing the naturalist picks, and
+everything that's printed or drawn.
+- The tests of the picture read it back as a viewer would (src/viewer.tests), and compare what's on
+  show each day with the match: whose sheet it is, the houses, trails, ground, skies, frost, hay,
+  scores and notes. They also cover matches in which a town runs out.
+- test/replay.py runs the built program, and referees the match again from the saved SVG alone,
+  including most kinds of note. It also adds up the standings again from the printed results.
+
+No test looks at how the page renders in a browser, or at the shapes and colours in src/art.svg.

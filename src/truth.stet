@@ -1,5 +1,5 @@
 // What each kind of note tells a reader, for the claims. This is written from the notes' wording,
-// and shares no helper with the check in sighting.stet, so that one slip can't change both.
+// and shares only `ground_at` with the check in sighting.stet, so that one slip can't change both.
 import ./journey { Day, caught, plan_before, suppers_shared }
 import ./sighting { Scene, Sighting }
 import ./supper { can_meet }
