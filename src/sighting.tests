@@ -29,6 +29,15 @@ fn bakery_at(x: Int, y: Int) -> StreetPlan {
   plan
 }
 
+// A night at the first of these stops, and then a day on which the bakery reaches the next one each
+// hour, until it's at the last.
+fn walk_through(stops: [(Int, Int)], aim: Aim = :march, hours: Int = 8) -> List<Day> {
+  plans = stops.map(((x, y)) => bakery_at(x, y))
+  var day = day_at(plans[0], aim, hours)
+  for at in 0..hours_per_day { day.hours[at].plan = plans[min(at + 1, plans.size - 1)] }
+  [day_at(plans[0]), day]
+}
+
 // One day for each letter: "s" if the bakery had supper with the widower, and "-" if not.
 fn nights(pattern: Str) -> List<Day> {
   pattern.bytes.map(night => Day { ..day_at(row), suppers: if night == 's' { [pair] } else { [] } })
@@ -60,6 +69,22 @@ test "how the day's walk went" {
   expect said([day_at(row), day_at(bakery_at(1200, 60), :wander(90), 4)], "ideas")
     == ["Crumpet had ideas, and took the bakery south all morning."]
   expect said([day_at(bakery_at(1200, 200))], "hours") == ["Bakery spent eight hours in the marsh."]
+}
+
+test "a tortoise that turned back, or kept level for an hour, didn't go south all morning" {
+  noon = each(51, 54)
+  stops = [(1200, 0), (1218, 18), (1236, 36), (1254, 54), (1272, noon)]
+  expect said(walk_through(stops, :wander(54), 4), "all morning") == []
+}
+
+test "a house that stood still most of the day didn't steer by anyone" {
+  stops = [(1200, 0), (1210, 0), (1220, 0), (1230, 0), (1240, 0)]
+  expect said(walk_through(stops.first_items(each(1, 5)), :follow(:twins)), "steered") == []
+}
+
+test "a house that reaches the marsh with three hours to go doesn't spend four in it" {
+  stops = List.filled_by(9, hour => (1130 + 10 * hour, 200))
+  expect said(walk_through(stops), "hours") == []
 }
 
 test "only the first house into the pasture is announced" {
