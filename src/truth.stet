@@ -1,5 +1,5 @@
 // What each kind of note tells a reader, for the claims. This is written from the notes' wording,
-// and shares only `ground_at` with the check in sighting.stet, so that one slip can't change both.
+// and shares no code with the check in sighting.stet, so that one slip can't change both.
 import ./journey { Day, caught, plan_before, suppers_shared }
 import ./sighting { Scene, Sighting }
 import ./supper { can_meet }
@@ -13,15 +13,23 @@ pub spec fn is_fact(sighting: Sighting, scene: Scene) -> Bool {
     :waited(who, other) => waited(today, who, other)
     :waited_again(who, other) => waited(today, who, other)
       and any day in 0..last { waited(days[day], who, other) }
-    :steered_by(who, other) => today.hours.count(hour => hour.aims[Int(who)] == :follow(other)) > 4
-    :strayed(who, way) => {
-      dawn = plan_before(scene.season, days, last).spots[Int(who)]
-      noon = today.hours[3].plan.spots[Int(who)]
-      (if way == :north { noon.y < dawn.y } else { noon.y > dawn.y })
-        and every hour in 0..4 { today.hours[hour].aims[Int(who)] is :wander(_) }
+    :steered_by(who, other) => 4 < range_list(0, 8).count(hour => {
+      today.hours[hour].aims[Int(who)] == :follow(other)
+        and spot_after(scene, who, hour + 1) != spot_after(scene, who, hour)
+    })
+    :strayed(who, way) => every hour in 0..4 {
+      southward = spot_after(scene, who, hour + 1).y - spot_after(scene, who, hour).y
+      today.hours[hour].aims[Int(who)] is :wander(_)
+        and if way == :north { southward < 0 } else { southward > 0 }
     }
-    :bogged(who, ground, hours) => hours
-      == today.hours.count(hour => scene.season.ground_at(hour.plan.spots[Int(who)]) == ground)
+    // Patches are round, so an hour's walk that begins and ends in one never leaves it.
+    :bogged(who, ground, hours) => hours == range_list(0, 8).count(hour => {
+      any patch in scene.season.patches {
+        patch.ground == ground
+          and are_within(patch.radius, patch.middle, spot_after(scene, who, hour))
+          and are_within(patch.radius, patch.middle, spot_after(scene, who, hour + 1))
+      }
+    })
     :arrived(who) => every day in 0..=last, other: Resident {
       (bed(days[day], other).x >= 1300) == (day == last and other == who)
     }
@@ -53,6 +61,16 @@ pub spec fn is_fact(sighting: Sighting, scene: Scene) -> Bool {
 
 pub spec fn waited(day: Day, who: Resident, other: Resident) -> Bool {
   day.hours.count(hour => hour.aims[Int(who)] == :wait_for(other)) >= 2
+}
+
+// Where a house stood after so many hours of the day that's being described.
+pub spec fn spot_after(scene: Scene, who: Resident, hours: Int) -> Spot {
+  last = scene.days.size - 1
+  if hours == 0 {
+    plan_before(scene.season, scene.days, last).spots[Int(who)]
+  } else {
+    scene.days[last].hours[hours - 1].plan.spots[Int(who)]
+  }
 }
 
 // Where a house spent the night.

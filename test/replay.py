@@ -9,6 +9,7 @@ import collections
 import math
 import os
 import re
+import statistics
 import subprocess
 import xml.etree.ElementTree as xml
 
@@ -41,9 +42,19 @@ def reach(pair, weather):
     return max(SLIPPERS[who] for who in pair) * SLIPPERS_PERCENT[weather] // 100
 
 
+def read_patches(page):
+    """Each patch's ground, middle and radius. The wobbles in its outline cancel out."""
+    for outline in page.find(".//*[@id='ground']").findall(SVG + "polygon[@fill]"):
+        corners = [[float(n) for n in corner.split(",")] for corner in outline.get("points").split()]
+        middle = [round(statistics.mean(axis)) for axis in zip(*corners)]
+        radius = round(statistics.mean(math.dist(middle, corner) for corner in corners))
+        yield outline.get("fill")[len("url(#"):-1], middle, radius
+
+
 class Town:
-    def __init__(self, sheet, friendships, weather):
+    def __init__(self, sheet, friendships, weather, patches):
         self.weather = weather
+        self.patches = patches
         self.houses = {house.get("data-house"): house for house in having(sheet, "data-house")}
         self.frost = having(sheet, "data-frost")[0][0]
         self.suppers = [
@@ -66,6 +77,15 @@ class Town:
 
     def spot(self, who, day, hour=HOURS):
         return value_at(self.houses[who][0], time_of(day, hour))
+
+    def steps(self, who, day):
+        """Where each hour began and ended."""
+        return [(self.spot(who, day, hour), self.spot(who, day, hour + 1)) for hour in range(HOURS)]
+
+    def hours_in(self, ground, who, day):
+        return sum(all(math.dist(middle, spot) <= radius for spot in step)
+                   for kind, middle, radius in self.patches if kind == ground
+                   for step in self.steps(who, day))
 
     def gap(self, pair, day):
         return math.dist(*(self.spot(who, day) for who in pair))
@@ -101,8 +121,13 @@ def is_true(fact, day, town, rival):
         before = any(town.has_waited(*names, earlier) for earlier in range(day))
         return town.has_waited(*names, day) and (before or "again" not in fact)
     if "had ideas" in fact:
-        drift = town.spot(names[0], day, 4)[1] - town.spot(names[0], day, 0)[1]
-        return drift > 0 if "south" in fact else drift < 0
+        drifts = [end[1] - start[1] for start, end in town.steps(names[0], day)[:4]]
+        return all(drift > 0 if "south" in fact else drift < 0 for drift in drifts)
+    if "steered by" in fact:
+        # The picture shows that it walked, but not what it steered by.
+        return sum(start != end for start, end in town.steps(names[0], day)) > HOURS / 2
+    if "hours in the" in fact:
+        return numbers == [town.hours_in(fact.split()[-1], names[0], day)]
     if "winter pasture" in fact:
         return town.in_pasture(day) == names and not any(map(town.in_pasture, range(day)))
     if "No company" in fact:
@@ -128,9 +153,7 @@ def is_true(fact, day, town, rival):
         return numbers == [town.caught(day), town.hay(day)]
     if "I counted" in fact:
         return numbers == [len(town.suppers[day])]
-
-    # The picture doesn't show what a tortoise steers by, and its patches have wobbly edges.
-    return "steered by" in fact or "hours in the" in fact
+    return False
 
 
 def read_results(printed):
@@ -187,7 +210,8 @@ def referee(seed):
                    for arc in having(page, "data-one")]
     texts = [text.text or "" for text in page.iter(SVG + "text")]
     weather = [text.split()[1] for text in texts if re.fullmatch(r"\d+, \w+", text)]
-    blue, red = (Town(page.find(f".//*[@id='{side}-sheet']"), friendships, weather)
+    patches = list(read_patches(page))
+    blue, red = (Town(page.find(f".//*[@id='{side}-sheet']"), friendships, weather, patches)
                  for side in ["blue", "red"])
 
     totals = [int(text.text.split()[0]) for text in having(page, "data-total")]
