@@ -33,5 +33,8 @@
 - Tortoises stay in the valley, and more than 66 paces from each other.
 - The naturalist falls for the town that's behind after three days, or for blue if they're level.
   That sways which true thing she notes and what she says of it, but never a score.
+- A note about the walk holds hour by hour. "A good four hours in the marsh" counts only whole hours
+  there, "north all morning" means further north after each of the first four, and a house "steered
+  by" another only in hours when it moved.
 - The picture replaces any file of its name. If it can't be saved, the command prints only the
   reason, and exits with 1. A bad option exits with 2.

@@ -35,6 +35,8 @@ pub table Ground | pace: Percent {
 
 pub data Patch { ground: Ground, middle: Spot, radius: Int }
 
+pub fn Patch.covers(self, spot: Spot) -> Bool { @middle.is_within(@radius, spot) }
+
 // For the first `hours` of a day, a tortoise ignores the town's habit, and makes for `toward`, a
 // distance south of the valley's north side.
 pub data Whim { hours: Int, toward: town.Southing }
@@ -49,7 +51,7 @@ pub data Season {
 } where start.spots.all(spot => spot.x <= village_edge)
 
 pub fn Season.ground_at(self, spot: Spot) -> Ground {
-  @patches.first_where(patch => patch.middle.is_within(patch.radius, spot))?.ground else :meadow
+  @patches.first_where(patch => patch.covers(spot))?.ground else :meadow
 }
 
 // A ring through the whole town leaves nobody friendless, and the rest are picked by chance. The

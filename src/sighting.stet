@@ -2,7 +2,7 @@
 import ./journey { Day, pasture }
 import ./season { Ground, Season, day_count, hours_per_day }
 import ./supper
-import ./town { Friendship, Resident, StreetPlan, house_count }
+import ./town { Friendship, Resident, Spot, StreetPlan, house_count }
 import ./truth
 
 pub type Sighting =
@@ -52,7 +52,7 @@ fn Scene.guesses(self) -> List<Sighting> {
     }
 
     for ground in [Ground.scree, :clover, :marsh] {
-      for hours in 4..=hours_per_day { all.push(:bogged(who, ground, hours)) }
+      for hours in 3..=hours_per_day { all.push(:bogged(who, ground, hours)) }
     }
 
     for nights in 2..=day_count { all.push(:alone(who, nights)) }
@@ -79,8 +79,7 @@ pub fn Scene.happened(self, sighting: Sighting) -> Bool {
     :waited(who, other) => @has_waited(number, who, other)
     :waited_again(who, other) =>
       @has_waited(number, who, other) and range_has(number, day => @has_waited(day, who, other))
-    :steered_by(who, other) =>
-      today.hours.count(hour => hour.aims[Int(who)] == :follow(other)) > hours_per_day / 2
+    :steered_by(who, other) => @hours_following(who, other) > hours_per_day / 2
     :strayed(who, way) => @has_strayed(who, way)
     :bogged(who, ground, hours) => hours == @hours_on(ground, who)
     :arrived(who) =>
@@ -133,15 +132,44 @@ fn Scene.has_waited(self, day: Int, who: Resident, other: Resident) -> Bool {
   hours >= 2
 }
 
-// Whether the tortoise pleased itself all morning, and got a good way off its line.
-fn Scene.has_strayed(self, who: Resident, way: Way) -> Bool {
-  morning = @today().hours[..hours_per_day / 2]
-  drift = morning[morning.size - 1].plan.at(who).y - @plan_before(@days.size - 1, 0).at(who).y
-  morning.all(hour => hour.aims[Int(who)] is :wander(_)) and drift * way.sign >= 45
+// Where a house stood after so many hours of today's walk.
+fn Scene.spot(self, who: Resident, hours: Int) -> Spot {
+  @plan_before(@days.size - 1, hours).at(who)
 }
 
+// The hours in which `who` walked, with `other` to steer by.
+fn Scene.hours_following(self, who: Resident, other: Resident) -> Int {
+  range_count(hours_per_day, hour => {
+    @today().hours[hour].aims[Int(who)] == :follow(other)
+      and @spot(who, hour + 1) != @spot(who, hour)
+  })
+}
+
+// Whether the tortoise pleased itself all morning, went that way in every hour of it, and got a
+// good way off its line.
+fn Scene.has_strayed(self, who: Resident, way: Way) -> Bool {
+  noon = hours_per_day / 2
+  for hour in 0..noon {
+    drift = @spot(who, hour + 1).y - @spot(who, hour).y
+    if @today().hours[hour].aims[Int(who)] is not :wander(_) or drift * way.sign <= 0 {
+      return false
+    }
+  }
+
+  (@spot(who, noon).y - @spot(who, 0).y) * way.sign >= 45
+}
+
+// Only whole hours count, and not those in which the tortoise went in or came out.
 fn Scene.hours_on(self, ground: Ground, who: Resident) -> Int {
-  @today().hours.count(hour => @season.ground_at(hour.plan.at(who)) == ground)
+  claim result == truth.hours_in(self, ground, who)
+
+  range_count(hours_per_day, hour => {
+    @season.patches.any(patch => {
+      patch.ground == ground
+        and patch.covers(@spot(who, hour))
+        and patch.covers(@spot(who, hour + 1))
+    })
+  })
 }
 
 fn in_pasture(plan: StreetPlan) -> List<Resident> {
@@ -169,13 +197,27 @@ fn range_has(end: Int, holds: fn(Int) -> Bool) -> Bool {
   false
 }
 
+fn range_count(end: Size, holds: fn(Int) -> Bool) -> Int {
+  claim result == range_list(0, end).count(holds)
+
+  var count = 0
+  for at in 0..end {
+    invariant count == range_list(0, at).count(holds)
+
+    if holds(at) { count += 1 }
+  }
+
+  count
+}
+
 pub fn Sighting.sentence(self) -> Text {
   match self {
     :waited(who, other) => "{who.subject} waited for {other.called}."
     :waited_again(who, other) => "{who.subject} waited for {other.called} again."
     :steered_by(who, other) => "{who.subject} steered by {other.called} most of the day."
     :strayed(who, way) => "{who.tortoise} had ideas, and took {who.called} {way} all morning."
-    :bogged(who, ground, hours) => "{who.subject} spent {in_words(hours)} hours in the {ground}."
+    :bogged(who, ground, hours) =>
+      "{who.subject} spent a good {in_words(hours)} hours in the {ground}."
     :arrived(who) => "{who.subject} slept in the winter pasture before anyone else."
     :alone(who, nights) => "No company for {who.called}, {in_words(nights)} nights running."
     :first_supper(pair) => "{both(pair)} had their first supper together."

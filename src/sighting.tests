@@ -62,13 +62,22 @@ test "waiting takes two hours of standing still, and 'again' takes an earlier da
 }
 
 test "how the day's walk went" {
-  expect said([day_at(row, :follow(:twins), 4)], "steered") == []
-  expect said([day_at(row, :follow(:twins), 5)], "steered")
+  eastward = List.filled_by(9, hour => (1200 + 10 * hour, 0))
+  expect said(walk_through(eastward, :follow(:twins), 4), "steered") == []
+  expect said(walk_through(eastward, :follow(:twins), 5), "steered")
     == ["Bakery steered by the twins most of the day."]
-  expect said([day_at(row), day_at(bakery_at(1200, 60), :wander(90), 3)], "ideas") == []
-  expect said([day_at(row), day_at(bakery_at(1200, 60), :wander(90), 4)], "ideas")
+
+  southward = List.filled_by(5, hour => (1200, 15 * hour))
+  expect said(walk_through(southward, :wander(90), 3), "ideas") == []
+  expect said(walk_through(southward, :wander(90), 4), "ideas")
     == ["Crumpet had ideas, and took the bakery south all morning."]
-  expect said([day_at(bakery_at(1200, 200))], "hours") == ["Bakery spent eight hours in the marsh."]
+  expect said(walk_through(southward.reversed(), :wander(0), 4), "ideas")
+    == ["Crumpet had ideas, and took the bakery north all morning."]
+
+  expect said(walk_through([(1200, 200)]), "hours")
+    == ["Bakery spent a good eight hours in the marsh."]
+  crossing = List.filled_by(9, hour => (1165 + 8 * hour, 200))
+  expect said(walk_through(crossing), "hours") == ["Bakery spent a good four hours in the marsh."]
 }
 
 test "a tortoise that turned back, or kept level for an hour, didn't go south all morning" {
@@ -84,7 +93,8 @@ test "a house that stood still most of the day didn't steer by anyone" {
 
 test "a house that reaches the marsh with three hours to go doesn't spend four in it" {
   stops = List.filled_by(9, hour => (1130 + 10 * hour, 200))
-  expect said(walk_through(stops), "hours") == []
+  expect said(walk_through(stops), "hours") == ["Bakery spent a good three hours in the marsh."]
+  expect said(walk_through(List.filled_by(9, hour => (1120 + 10 * hour, 200))), "hours") == []
 }
 
 test "only the first house into the pasture is announced" {

@@ -1,6 +1,7 @@
 // What each kind of note tells a reader, for the claims. This is written from the notes' wording,
 // and shares no code with the check in sighting.stet, so that one slip can't change both.
 import ./journey { Day, caught, plan_before, suppers_shared }
+import ./season { Ground }
 import ./sighting { Scene, Sighting }
 import ./supper { can_meet }
 import ./town { Friendship, Resident, Spot, are_within }
@@ -22,14 +23,7 @@ pub spec fn is_fact(sighting: Sighting, scene: Scene) -> Bool {
       today.hours[hour].aims[Int(who)] is :wander(_)
         and if way == :north { southward < 0 } else { southward > 0 }
     }
-    // Patches are round, so an hour's walk that begins and ends in one never leaves it.
-    :bogged(who, ground, hours) => hours == range_list(0, 8).count(hour => {
-      any patch in scene.season.patches {
-        patch.ground == ground
-          and are_within(patch.radius, patch.middle, spot_after(scene, who, hour))
-          and are_within(patch.radius, patch.middle, spot_after(scene, who, hour + 1))
-      }
-    })
+    :bogged(who, ground, hours) => hours == hours_in(scene, ground, who)
     :arrived(who) => every day in 0..=last, other: Resident {
       (bed(days[day], other).x >= 1300) == (day == last and other == who)
     }
@@ -63,13 +57,24 @@ pub spec fn waited(day: Day, who: Resident, other: Resident) -> Bool {
   day.hours.count(hour => hour.aims[Int(who)] == :wait_for(other)) >= 2
 }
 
+// Patches are round, so an hour's walk that begins and ends in one never leaves it.
+pub spec fn hours_in(scene: Scene, ground: Ground, who: Resident) -> Int {
+  range_list(0, 8).count(hour => {
+    scene.season.patches.any(patch => {
+      patch.ground == ground
+        and are_within(patch.radius, patch.middle, spot_after(scene, who, hour))
+        and are_within(patch.radius, patch.middle, spot_after(scene, who, hour + 1))
+    })
+  })
+}
+
 // Where a house stood after so many hours of the day that's being described.
-pub spec fn spot_after(scene: Scene, who: Resident, hours: Int) -> Spot {
+spec fn spot_after(scene: Scene, who: Resident, hours: Int) -> Spot {
   last = scene.days.size - 1
-  if hours == 0 {
-    plan_before(scene.season, scene.days, last).spots[Int(who)]
-  } else {
+  if 0 < hours <= 8 {
     scene.days[last].hours[hours - 1].plan.spots[Int(who)]
+  } else {
+    plan_before(scene.season, scene.days, last).spots[Int(who)]
   }
 }
 
