@@ -96,3 +96,11 @@ test "each night, a sheet shows its own town, the frost, and the lights of that 
     }
   }
 }
+
+test "a last night of rain is still rainy while it lingers, and in the still picture" {
+  var season = sample_season(1)
+  season.forecasts[11].weather = :rain
+  picture = page_of(contest.play(season, :middle, :lunch))
+  marks = picture.at(each<Int?>(timeline.loop_ms - 1, none))
+  expect marks.filter(mark => mark.get("fill") == "url(#rain)").size == 2
+}
