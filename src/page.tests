@@ -1,7 +1,7 @@
 import ./habit { Habit }
 import ./samples { sample_season }
-import ./timeline { loop_ms }
-import ./viewer { page_of }
+import ./timeline { dawn, loop_ms }
+import ./viewer { Mark, page_of }
 
 test "any match can be drawn, with its standings, notes and verdict, however early it ends" (
   seed: u32,
@@ -28,6 +28,22 @@ test "a viewer that can't animate shows what the replay ends on" (
   expect still.size == ending.size
   for at, mark in still { expect mark == ending[at] }
 }
+
+test "the replay ends on the last night just as it was, with only the verdict added" (
+  seed: u32,
+  blue: Habit,
+  red: Habit,
+) {
+  game = contest.play(sample_season(seed), blue, red)
+  picture = page_of(game)
+  night = picture.at(dawn(game.length()) - 1).filter(mark => is_scenery(mark))
+  ending = picture.at(loop_ms - 1).filter(mark => is_scenery(mark))
+  expect ending.size == night.size
+  for at, mark in ending { expect mark == night[at] }
+}
+
+// Anything but the verdict. A group, such as the one that fades it in, draws nothing of its own.
+fn is_scenery(mark: Mark) -> Bool { mark.section != "verdict" and mark.tag.name != "g" }
 
 test "every shape and paint that the page names is there, once" (seed: u32) {
   picture = page_of(contest.play(sample_season(seed), :slowest, :middle))
