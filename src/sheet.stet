@@ -32,7 +32,7 @@ pub fn draw(game: Match, side: Side) -> Html {
     {Resident.all.map(who => house.draw(game, side, who))}
     {evening.lanterns(game.journey(side))}
     </svg>
-    {skies(game.journey(side))}
+    {skies(game.journey(side), game.length())}
     <rect class="pencil" width="{width}" height="{height}" opacity=".6"/>
     </g>
     """
@@ -110,15 +110,16 @@ fn nightfall(trip: Journey) -> Html {
   darkness(trip.days.size).fade(shade)
 }
 
-fn skies(trip: Journey) -> Html {
+fn skies(trip: Journey, match_length: Int) -> Html {
   var layers = List<Html>()
   for number, day in trip.days {
     if day.weather == :fine { continue }
     paint = "url(#{day.weather})"
     layer: Html = "<rect width=\"{width}\" height=\"{height}\" fill=\"{paint}\"/>"
 
-    // Sunshine ends at dusk, but rain and fog last through supper.
-    until = if day.weather == :warm { dusk(number) } else { dawn(number + 1) }
+    // Sunshine ends at dusk, but other weather lasts until the next dawn, if there is one.
+    morning: Int? = if number + 1 < match_length { dawn(number + 1) } else { none }
+    until: Int? = if day.weather == :warm { dusk(number) } else { morning }
     layers.push(timeline.shown(dawn(number), until, layer, 500))
   }
 
