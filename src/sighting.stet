@@ -92,9 +92,13 @@ pub fn Scene.happened(self, sighting: Sighting) -> Bool {
     :streak(pair, nights) => nights == run_length(@days, day => day.suppers.has(pair))
     :near_miss(pair, paces) => {
       reach = supper.walking_distance(pair, today.weather)
-      is_within(pair, reach + paces, dusk) and not is_within(pair, reach + paces - 1, dusk)
+      @season.friendships.has(pair)
+        and paces >= 1
+        and is_within(pair, reach + paces, dusk)
+        and not is_within(pair, reach + paces - 1, dusk)
     }
     :rained_off(pair) => today.weather == :rain
+      and @season.friendships.has(pair)
       and not today.suppers.has(pair)
       and is_within(pair, supper.walking_distance(pair, :fine), dusk)
     :nobody_alone => Resident.all.all(who => has_company(today, who))

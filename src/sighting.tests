@@ -125,6 +125,20 @@ test "a supper that nearly happened" {
   expect said([Day { ..day_at(bakery_at(1196, 0)), weather: :rain }], "rain") == []
 }
 
+test "strangers don't miss a supper, and nor do friends who are just within reach" {
+  (x, weather, sighting, is_true_of_friends) = each(
+    (1196, Weather.fine, Sighting.near_miss(pair, 1), true),
+    (1195, Weather.fine, Sighting.near_miss(pair, 0), false),
+    (1195, Weather.rain, Sighting.rained_off(pair), true),
+  )
+
+  are_friends = each(true, false)
+  season = Season { ..sample_season(1), friendships: if are_friends { [pair] } else { [] } }
+  days = [Day { ..day_at(bakery_at(x, 0)), weather }]
+  scene = Scene { season, days, rival_score_before: 0, rival_score: 0 }
+  expect scene.happened(sighting) == (are_friends and is_true_of_friends)
+}
+
 test "the town as a whole" {
   expect said(nights("s"), "counted") == ["I counted one supper."]
   expect said(nights("s"), "Nobody") == []

@@ -37,10 +37,13 @@ pub spec fn is_fact(sighting: Sighting, scene: Scene) -> Bool {
       and every day in days.size - nights..days.size { days[day].suppers.has(pair) }
     :near_miss(pair, paces) => {
       reach = max(pair.one.slippers, pair.other.slippers) * today.weather.slippers / 100
-      are_within(reach + paces, bed(today, pair.one), bed(today, pair.other))
+      scene.season.friendships.has(pair)
+        and not can_meet(pair, today.hours[7].plan, today.weather)
+        and are_within(reach + paces, bed(today, pair.one), bed(today, pair.other))
         and not are_within(reach + paces - 1, bed(today, pair.one), bed(today, pair.other))
     }
     :rained_off(pair) => today.weather == :rain
+      and scene.season.friendships.has(pair)
       and not today.suppers.has(pair)
       and can_meet(pair, today.hours[7].plan, :fine)
     :nobody_alone => every who: Resident { dined(today, who) }
