@@ -37,7 +37,7 @@ Proved, for every run that finishes:
   66 paces apart. These are only limits: where a tortoise chooses to go is only tested.
 - **Suppers.** Each night's are exactly those of the friends who ended that day within walking
   distance, and no weather sends anyone further than their slippers go. A town's score is the number
-  of its suppers. That no friendship is listed twice is only tested.
+  of its suppers, and no friendship is listed twice, so none counts twice.
 - **Hay.** A town starts with six bales, and loses one for each tortoise that ends a day behind the
   frost. It runs out, and stops, on the first night that it's short. It never runs out on a night
   when it's all ahead of the frost, and always does if it's all behind.
@@ -51,10 +51,10 @@ Proved, for every run that finishes:
 - **The naturalist** falls for the town that's behind after three days, or for blue if they're level.
 
 Checked on every run: each day gets one note, which is picked only from statements that pass a check
-against the record of that town's day. It's proved that no note skips that check, and that whatever
-passes it is true of that record, in the sense that src/truth.stet gives each kind of note. That
-there's always something to say, and the wording, are only tested. The remarks that the naturalist
-adds are her own opinions.
+against the record of that town's day. It's proved that a town that's still walking always has such
+a statement, that no note skips the check, and that whatever passes it is true of that record, in
+the sense that src/truth.stet gives each kind of note. The wording is only tested. The remarks that
+the naturalist adds are her own opinions.
 
 The proofs take the tables of paces, slippers, weather and ground as given, and which ground is under
 a spot is only tested. They stop at the record of each match, so they say nothing of how it's shown.

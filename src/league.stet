@@ -13,6 +13,11 @@ pub fn play_all(seed: u64) -> List<Match> {
   }
 
   claim every game in result { game.season.friendships == result[0].season.friendships }
+  claim every game in result {
+    pairs = game.season.friendships
+    every at in 0..pairs.size, earlier in 0..at { pairs[at] != pairs[earlier] }
+  }
+
   claim every game in result { town.is_roomy(game.season.start) }
 
   var rng = random.new(seed)

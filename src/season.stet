@@ -57,13 +57,16 @@ pub fn Season.ground_at(self, spot: Spot) -> Ground {
 // A ring through the whole town leaves nobody friendless, and the rest are picked by chance. The
 // bakery is always fond of the widower.
 pub fn make_friends(edit rng: random.Rng) -> List<Friendship> {
+  // A pair that was listed twice would score twice for each supper.
+  claim every at in 0..result.size, earlier in 0..at { result[at] != result[earlier] }
+
   var ring = Resident.all.filter(resident => resident is not :bakery | :widower)
   rng.shuffle(edit ring)
   ring.extend([Resident.bakery, Resident.widower])
 
   var friendships = List<Friendship>()
   for at, resident in ring {
-    friendships.push(Friendship(resident, ring[(at + 1) % ring.size]))
+    _ = friendships.push_unique(Friendship(resident, ring[(at + 1) % ring.size]))
   }
 
   while friendships.size < friendship_count {

@@ -36,12 +36,15 @@ pub data Scene { season: read Season, days: [Day], rival_score: Int, rival_score
 // Every sighting that's true of the scene. There's always one, since the suppers can be counted.
 pub fn Scene.sightings(self) -> List<Sighting> {
   claim every sighting in result { @happened(sighting) and truth.is_fact(sighting, self) }
+  claim not result.is_empty()
 
   @guesses().filter(sighting => @happened(sighting))
 }
 
 // Lists whatever might have happened, and leaves it to `happened` to say what did.
 fn Scene.guesses(self) -> List<Sighting> {
+  claim result.size > 0 and result[0] == :tally(@today().suppers.size)
+
   var all: List<Sighting> = [:tally(@today().suppers.size), :nobody_alone, :ran_out]
   all.push(:took_lead(@days.sum(day => day.suppers.size), @rival_score))
   for bales in 1..=house_count { all.push(:ate_hay(bales, @today().hay)) }
@@ -70,6 +73,7 @@ fn Scene.guesses(self) -> List<Sighting> {
 
 pub fn Scene.happened(self, sighting: Sighting) -> Bool {
   claim if result { truth.is_fact(sighting, self) }
+  claim if sighting == :tally(@today().suppers.size) { result }
 
   today = @today()
   dusk = today.dusk()
