@@ -28,9 +28,13 @@
 - Rain and fog shorten the walk to supper, and slow a tortoise a little. Cold, scree, clover and
   marsh slow it more, and warmth speeds it up. A house with nobody in sight to steer by, as happens
   in fog, just marches.
+- A house that can't see the neighbour or friend that it would steer by takes the next best that it
+  can see. The middle of the town is that of all eight houses, seen or not.
+- "Keep the slowest in sight" waits for a house that's more than 140 paces behind. Nobody sees that
+  far in fog, so then nobody waits.
 - Each morning a tortoise may please itself for up to five hours before the habit takes over, and
   does so in both towns alike. Under "Stay where it's nice" it doesn't even do that.
-- Tortoises stay in the valley, and more than 66 paces from each other.
+- Tortoises stay in the valley, and end each hour more than 66 paces from each other.
 - The naturalist falls for the town that's behind after three days, or for blue if they're level.
   That sways which true thing she notes and what she says of it, but never a score.
 - A note about the walk holds hour by hour. "A good four hours in the marsh" counts only whole hours

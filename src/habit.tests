@@ -15,10 +15,25 @@ test "those who are well ahead wait for the hindmost house that they can see" {
   expect Habit.slowest.aim(from(:widower)) == :march
 }
 
+test "a house waits once it's more than 140 paces ahead, which it can't see in fog" {
+  var now = row
+  now.spots[Int(Resident.library)].x = 141
+  expect Habit.slowest.aim(from(:library)) == :march
+  expect Habit.slowest.aim(Outlook { ..from(:library), now }) == :wait_for(:bakery)
+  expect Habit.slowest.aim(Outlook { ..from(:library), now, weather: :fog }) == :march
+}
+
 test "last night's neighbour is followed, even when another is nearer now" {
   var last_night = row
   last_night.spots[Int(Resident.twins)] = Spot { x: 0, y: 67 }
   expect Habit.neighbour.aim(Outlook { ..from(:bakery), last_night }) == :follow(:twins)
+}
+
+test "when last night's neighbour is out of sight, the next nearest that's in sight will do" {
+  var last_night = row
+  last_night.spots[Int(Resident.twins)] = Spot { x: 0, y: 67 }
+  expect Habit.neighbour.aim(Outlook { ..from(:bakery), last_night, weather: :fog })
+    == :follow(:widower)
 }
 
 test "the most missed friend is sought, among those in sight" {
