@@ -13,22 +13,20 @@ pub fn play_all(seed: u64) -> List<Match> {
   }
 
   claim every game in result { game.season.friendships == result[0].season.friendships }
-  claim every game in result {
-    pairs = game.season.friendships
-    every at in 0..pairs.size, earlier in 0..at { pairs[at] != pairs[earlier] }
-  }
-
+  claim every game in result { season.has_no_repeats(game.season.friendships) }
   claim every game in result { town.is_roomy(game.season.start) }
 
   var rng = random.new(seed)
   friendships = season.make_friends(edit rng)
   var matches = List<Match>()
   for at, blue in Habit.all {
+    invariant every game in matches { game.season.friendships == friendships }
     invariant every one: Habit, other: Habit {
       meetings(matches, one, other) == Int(Int(one) < at and Int(one) < Int(other))
     }
 
     for played, red in Habit.all[at + 1..] {
+      invariant every game in matches { game.season.friendships == friendships }
       invariant every one: Habit, other: Habit {
         meetings(matches, one, other)
           == Int(Int(one) < Int(other) and (Int(one), Int(other)) <= (at, at + played))

@@ -54,11 +54,16 @@ pub fn Season.ground_at(self, spot: Spot) -> Ground {
   @patches.first_where(patch => patch.covers(spot))?.ground else :meadow
 }
 
+// A pair that was listed twice would score twice for each supper.
+pub spec fn has_no_repeats(pairs: [Friendship]) -> Bool {
+  opaque
+  every at in 0..pairs.size, earlier in 0..at { pairs[at] != pairs[earlier] }
+}
+
 // A ring through the whole town leaves nobody friendless, and the rest are picked by chance. The
 // bakery is always fond of the widower.
 pub fn make_friends(edit rng: random.Rng) -> List<Friendship> {
-  // A pair that was listed twice would score twice for each supper.
-  claim every at in 0..result.size, earlier in 0..at { result[at] != result[earlier] }
+  claim has_no_repeats(result)
 
   var ring = Resident.all.filter(resident => resident is not :bakery | :widower)
   rng.shuffle(edit ring)
