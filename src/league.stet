@@ -21,12 +21,13 @@ pub fn play_all(seed: u64) -> List<Match> {
   var matches = List<Match>()
   for at, blue in Habit.all {
     invariant every game in matches { game.season.friendships == friendships }
+
+    // Each habit before this one has met all of those after it.
     invariant every one: Habit, other: Habit {
       meetings(matches, one, other) == Int(Int(one) < at and Int(one) < Int(other))
     }
 
     for played, red in Habit.all[at + 1..] {
-      invariant every game in matches { game.season.friendships == friendships }
       invariant every one: Habit, other: Habit {
         meetings(matches, one, other)
           == Int(Int(one) < Int(other) and (Int(one), Int(other)) <= (at, at + played))

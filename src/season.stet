@@ -100,6 +100,8 @@ fn make_village(edit rng: random.Rng) -> StreetPlan {
 
   var plots = List.filled_by(9, plot => plot)
   rng.shuffle(edit plots)
+
+  // Shuffling leaves no plot in the list twice.
   prove every i in 0..9, j in 0..i { plots[i] != plots[j] }
   var spots = [Spot { x: 0, y: 0 }; house_count]
   for house in 0..house_count {

@@ -210,8 +210,6 @@ fn range_count(end: Size, holds: fn(Int) -> Bool) -> Int {
 
   var count = 0
   for at in 0..end {
-    invariant count == range_list(0, at).count(holds)
-
     if holds(at) { count += 1 }
   }
 
