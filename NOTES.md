@@ -7,6 +7,15 @@
   pair does.
 - **Is the ground the same in every match?** The spec asks that of the two sides of a match. Each
   pairing gets its own ground and weather, or a habit would score the same against everybody.
+- **Is "before anyone else" about one town, or both?** One. A house can be noted as first into the
+  pasture when the other town's sheet already shows one there, as on day nine of seed 20. The note
+  could instead be kept for the first of either town.
+- **Should the valley have an end?** It ends 700 paces into the pasture, and the picture doesn't
+  show it. A fast house stops there, and the rest catch up. That decides about one match in 270.
+  The end could instead be drawn, or moved out of reach.
+- **Should the picture be able to go down a pipe?** It's only meant for a file. `--out` refuses `-`
+  and named pipes, and with `/dev/stdout` the results follow the picture, which spoils it as SVG.
+  The results could instead go to standard error then.
 
 ## Rules that must always hold
 1. Both sides of a match get the same ground, weather and friendships.
@@ -40,5 +49,6 @@
 - A note about the walk holds hour by hour. "A good four hours in the marsh" counts only whole hours
   there, "north all morning" means further north after each of the first four, and a house "steered
   by" another only in hours when it moved.
+- The last night lingers just as it was, with its lanterns and any rain, fog or snow.
 - The picture replaces any file of its name. If it can't be saved, the command prints only the
   reason, and exits with 1. A bad option exits with 2.

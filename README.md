@@ -65,6 +65,7 @@ everything that's printed or drawn.
   show each day with the match: whose sheet it is, the houses, trails, ground, skies, frost, hay,
   scores and notes. They also cover matches in which a town runs out.
 - test/replay.py runs the built program, and referees the match again from the saved SVG alone,
-  including most kinds of note. It also adds up the standings again from the printed results.
+  including each note, as far as the picture shows it: it can't show whom a house steered by or
+  waited for. It also adds up the standings again from the printed results.
 
 No test looks at how the page renders in a browser, or at the shapes and colours in src/art.svg.
