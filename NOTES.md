@@ -1,21 +1,12 @@
 # Notes
 
 ## Open questions about the spec
-- **Can one resident share several suppers in a night?** The spec scores "every supper shared", so
-  yes: every pair of friends within walking distance counts once.
-- **Whose slippers set the walking distance?** One of the two has to make the walk, so the sturdier
-  pair does.
-- **Is the ground the same in every match?** The spec asks that of the two sides of a match. Each
-  pairing gets its own ground and weather, or a habit would score the same against everybody.
 - **Is "before anyone else" about one town, or both?** One. A house can be noted as first into the
   pasture when the other town's sheet already shows one there, as on day nine of seed 20. The note
   could instead be kept for the first of either town.
 - **Should the valley have an end?** It ends 700 paces into the pasture, and the picture doesn't
   show it. A fast house stops there, and the rest catch up. That decides about one match in 270.
   The end could instead be drawn, or moved out of reach.
-- **Should the picture be able to go down a pipe?** It's only meant for a file. `--out` refuses `-`
-  and named pipes, and with `/dev/stdout` the results follow the picture, which spoils it as SVG.
-  The results could instead go to standard error then.
 
 ## Rules that must always hold
 1. Both sides of a match get the same ground, weather and friendships.
@@ -27,6 +18,9 @@
    lantern trail for each supper.
 
 ## Other rules
+- A resident may share several suppers in a night. Each pair of friends within walking distance
+  counts once, and the sturdier of their slippers set that distance.
+- Each pairing has its own ground and weather.
 - A win is worth two points and a draw one. Habits with equal points are ranked by suppers, which
   include those of a town that later ran out.
 - If both towns run out of grazing, both lose. A town's suppers on the night that it runs out count.
@@ -50,5 +44,6 @@
   there, "north all morning" means further north after each of the first four, and a house "steered
   by" another only in hours when it moved.
 - The last night lingers just as it was, with its lanterns and any rain, fog or snow.
+- The picture is only for a file, and the results always go to standard output.
 - The picture replaces any file of its name. If it can't be saved, the command prints only the
   reason, and exits with 1. A bad option exits with 2.

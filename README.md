@@ -13,6 +13,9 @@ than she thinks.
 Open the picture in a browser. It plays for 82 seconds, and then starts again. A viewer that can't
 animate shows the last night. The same seed always gives the same page.
 
+The picture can't go down a pipe. It's only for a file, and the results always go to standard
+output. `--out` refuses `-` and named pipes, and `/dev/stdout` would mix the two.
+
 ## The habits
 | Habit | Each hour, a house… |
 |-|-|
