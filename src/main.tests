@@ -13,6 +13,26 @@ test "it prints every match, the standings and the closest" with scenarios {
   })
 }
 
+// All that some seasons print.
+const printed = embed "printed/"
+
+fn expect_printed(args: Str, file: Str) {
+  (_, bytes) = printed.first_where(((name, _)) => name == file) else panic("it's in printed/")
+  with_tool(() => {
+    expect run_command(args) == CommandResult { exit_code: 0, stdout: bytes.utf8_lossy() }
+  })
+}
+
+test "these seasons print just what they always have" with scenarios {
+  (args, file) = each(
+    ("", "seed-104.txt"),
+    ("--seed 39", "seed-39.txt"),
+    ("--seed 26 --out end.svg", "seed-26.txt"),
+  )
+
+  expect_printed(args, file)
+}
+
 test "a seed always gives the same season, and another gives another" with scenarios {
   with_tool(() => {
     expect run_command("--seed 104") == run_command("")
@@ -43,5 +63,12 @@ test "a picture that can't be saved is reported, and nothing is printed" with sc
       exit_code: 1,
       stderr: "supper: \"nowhere/a.svg\": no such file or folder\n",
     }
+  })
+}
+
+test "the picture can't be sent to standard output" with scenarios {
+  with_tool(() => {
+    run = run_command("--out -")
+    expect run.exit_code == 2 and run.stdout == "" and run.stderr.contains("--out")
   })
 }
