@@ -33,6 +33,17 @@ test "these seasons print just what they always have" with scenarios {
   expect_printed(args, file)
 }
 
+// In seed 20, red is in the pasture a night before the blue house that's noted.
+test "the pasture note is about one town, whichever got there first" with scenarios {
+  (args, file) = each(
+    ("--seed 20", "seed-20.txt"),
+    ("--seed 49 --out level.svg", "seed-49.txt"),
+    ("-s 7", "seed-7.txt"),
+  )
+
+  expect_printed(args, file)
+}
+
 test "a seed always gives the same season, and another gives another" with scenarios {
   with_tool(() => {
     expect run_command("--seed 104") == run_command("")
