@@ -112,46 +112,56 @@ class Town:
 
 
 def is_true(fact, day, town, rival):
+    """Reads every word of a note, so that none can say more than is checked here."""
+    def says(wording):
+        pattern = wording.format(who=f"(?:the )?(?:{'|'.join(SLIPPERS)})(?: office)?",
+                                 n=f"(?:{'|'.join(NUMBERS)})")
+        return re.fullmatch(pattern, fact, re.I)
+
     names = re.findall("|".join(SLIPPERS), fact.lower())
     pair = frozenset(names)
     numbers = [NUMBERS.index(word) for word in re.findall(r"\w+", fact) if word in NUMBERS]
     dined = "".join("s" if pair in night else "-" for night in town.suppers[:day + 1])
     company = [set().union(*night) for night in town.suppers[:day + 1]]
-    if "waited for" in fact:
+    if says("{who} waited for {who}( again)?"):
         before = any(town.has_waited(*names, earlier) for earlier in range(day))
         return town.has_waited(*names, day) and (before or "again" not in fact)
-    if "had ideas" in fact:
+    if says(r"\w+ had ideas, and took {who} (north|south) all morning"):
         drifts = [end[1] - start[1] for start, end in town.steps(names[0], day)[:4]]
         return all(drift > 0 if "south" in fact else drift < 0 for drift in drifts)
-    if "steered by" in fact:
+    if says("{who} steered by {who} most of the day"):
         # The picture shows that it walked, but not what it steered by.
         return sum(start != end for start, end in town.steps(names[0], day)) > HOURS / 2
-    if "hours in the" in fact:
+    if says(r"{who} spent a good {n} hours in the \w+"):
         return numbers == [town.hours_in(fact.split()[-1], names[0], day)]
-    if "winter pasture" in fact:
-        return town.in_pasture(day) == names and not any(map(town.in_pasture, range(day)))
-    if "No company" in fact:
+    if first := says("{who} slept in the winter pasture before (.+)"):
+        # To be first is to beat every house on the page, unless the note keeps to its own town.
+        field = [town] if first[1] == "the rest of the town" else [town, rival]
+        slept = [(each, night, who) for each in field for night in range(day + 1)
+                 for who in each.in_pasture(night)]
+        return slept == [(town, day, names[0])]
+    if says("No company for {who}, {n} nights running"):
         return day + 1 >= numbers[0] and all(names[0] not in night for night in company[-numbers[0]:])
-    if "first supper" in fact:
+    if says("{who} and {who} had their first supper together"):
         return dined == "-" * day + "s"
-    if "nights apart" in fact:
+    if says("{who} and {who} dined after {n} nights apart"):
         return dined.endswith("s" + "-" * numbers[0] + "s")
-    if "have dined" in fact:
+    if says("{who} and {who} have dined {n} nights running"):
         return ("-" + dined).endswith("-" + "s" * numbers[0])
-    if "missed supper" in fact:
+    if says("{who} and {who} missed supper by {n} paces?"):
         return math.ceil(town.gap(pair, day)) - reach(pair, town.weather[day]) == numbers[0]
-    if "Only the rain" in fact:
+    if says("Only the rain kept {who} from {who}"):
         is_between = reach(pair, "rain") < town.gap(pair, day) <= reach(pair, "fine")
         return town.weather[day] == "rain" and is_between
-    if "Nobody ate alone" in fact:
+    if says("Nobody ate alone"):
         return company[day] == set(SLIPPERS)
-    if "Into the lead" in fact:
+    if says(r"Into the lead, \d+ suppers to \d+"):
         mine, theirs = town.score(day + 1), rival.score(day + 1)
         was_behind = town.score(day) < rival.score(day)
         return fact.endswith(f" {mine} suppers to {theirs}") and mine > theirs and was_behind
-    if "Frost caught" in fact:
+    if says("Frost caught {n} houses?, hay left: {n} bales?"):
         return numbers == [town.caught(day), town.hay(day)]
-    if "I counted" in fact:
+    if says("I counted {n} suppers?"):
         return numbers == [len(town.suppers[day])]
     return False
 
@@ -241,6 +251,6 @@ def referee(seed):
         assert is_true(fact, day, *towns), words
 
 
-for seed in [*range(20), 104, 2**64 - 1]:
+for seed in [*range(50), 104, 2**64 - 1]:
     print("seed", seed)
     referee(seed)
