@@ -1,9 +1,6 @@
 # Notes
 
 ## Open questions about the spec
-- **Is "before anyone else" about one town, or both?** One. A house can be noted as first into the
-  pasture when the other town's sheet already shows one there, as on day nine of seed 20. The note
-  could instead be kept for the first of either town.
 - **Should the valley have an end?** It ends 700 paces into the pasture, and the picture doesn't
   show it. A fast house stops there, and the rest catch up. That decides about one match in 270.
   The end could instead be drawn, or moved out of reach.
@@ -12,7 +9,8 @@
 1. Both sides of a match get the same ground, weather and friendships.
 2. A supper counts when two friends end the day within walking distance, and only then.
 3. A town that runs out of grazing never wins, and a town that stands still always runs out.
-4. Every margin note describes something that happened, in that town, on that day.
+4. Every margin note describes something that happened, in that town, on that day, and nothing on
+   the page contradicts it.
 5. Every pair of habits plays once, and the match that's replayed is the closest.
 6. The picture shows the match that was played: houses stop where they stopped, and there's one
    lantern trail for each supper.
@@ -43,6 +41,8 @@
 - A note about the walk holds hour by hour. "A good four hours in the marsh" counts only whole hours
   there, "north all morning" means further north after each of the first four, and a house "steered
   by" another only in hours when it moved.
+- A house "slept in the winter pasture before the rest of the town" if it's there alone on the first
+  night that any of its own town is, whichever town got there first.
 - The last night lingers just as it was, with its lanterns and any rain, fog or snow.
 - The picture is only for a file, and the results always go to standard output.
 - The picture replaces any file of its name. If it can't be saved, the command prints only the

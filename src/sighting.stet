@@ -224,7 +224,7 @@ pub fn Sighting.sentence(self) -> Text {
     :strayed(who, way) => "{who.tortoise} had ideas, and took {who.called} {way} all morning."
     :bogged(who, ground, hours) =>
       "{who.subject} spent a good {in_words(hours)} hours in the {ground}."
-    :arrived(who) => "{who.subject} slept in the winter pasture before anyone else."
+    :arrived(who) => "{who.subject} slept in the winter pasture before the rest of the town."
     :alone(who, nights) => "No company for {who.called}, {in_words(nights)} nights running."
     :first_supper(pair) => "{both(pair)} had their first supper together."
     :reunion(pair, nights) => "{both(pair)} dined after {in_words(nights)} nights apart."

@@ -100,7 +100,8 @@ test "a house that reaches the marsh with three hours to go doesn't spend four i
 test "only the first house into the pasture is announced" {
   there = day_at(bakery_at(pasture, 0))
   expect said([day_at(bakery_at(pasture - 1, 0))], "pasture") == []
-  expect said([there], "pasture") == ["Bakery slept in the winter pasture before anyone else."]
+  expect said([there], "pasture")
+    == ["Bakery slept in the winter pasture before the rest of the town."]
   expect said([there, day_at(row), there], "pasture") == []
 }
 
