@@ -67,8 +67,10 @@ everything that's printed or drawn.
 - The tests of the picture read it back as a viewer would (src/viewer.tests), and compare what's on
   show each day with the match: whose sheet it is, the houses, trails, ground, skies, frost, hay,
   scores and notes. They also cover matches in which a town runs out.
+- They apply the stylesheet in src/art.svg too (src/style.tests), so a supper's trail only counts if
+  its line can be seen on the paper.
 - test/replay.py runs the built program, and referees the match again from the saved SVG alone,
   including each note, as far as the picture shows it: it can't show whom a house steered by or
   waited for. It also adds up the standings again from the printed results.
 
-No test looks at how the page renders in a browser, or at the shapes and colours in src/art.svg.
+No test looks at how the page renders in a browser, or at the other shapes and colours in src/art.svg.

@@ -1,5 +1,7 @@
 // These tests run the real main on a simulated machine.
 import server/scenarios { CommandResult, read_file, run_command }
+import ./timeline { dawn }
+import ./viewer { Picture }
 
 fn with_tool(scene: fn()) { scenarios.run(main, autostart: false, scene) }
 
@@ -81,5 +83,23 @@ test "the picture can't be sent to standard output" with scenarios {
   with_tool(() => {
     run = run_command("--out -")
     expect run.exit_code == 2 and run.stdout == "" and run.stderr.contains("--out")
+  })
+}
+
+fn saved_picture(args: Str) -> Picture {
+  expect run_command(args).exit_code == 0
+  Picture(read_file("supper.svg") else panic("it was saved"))
+}
+
+test "with no options, 92 trails can be seen on blue's sheet, and 93 on red's" with scenarios {
+  with_tool(() => {
+    picture = saved_picture("")
+    var sheets = List<Text>()
+    for day in 0..12 {
+      trails = picture.at(dawn(day + 1) - 1).filter(mark => mark.is_visible_trail())
+      sheets.extend(trails.map(trail => trail.section))
+    }
+
+    expect ["blue-sheet", "red-sheet"].map(sheet => sheets.count(it => it == sheet)) == [92, 93]
   })
 }

@@ -45,9 +45,9 @@ fn places(marks: [Mark]) -> List<(Int, Int)> { marks.map(mark => (mark.x, mark.y
 
 fn is_darkness(mark: Mark) -> Bool { mark.get("fill") == "#4a55c8" }
 
-// The two doors that each trail joins, in order, since either friend may make the walk.
+// The two doors that each visible trail joins, in order, since either friend may make the walk.
 fn trails(marks: [Mark]) -> List<List<(Int, Int)>> {
-  marks.filter(mark => mark.get("class") == "trail").map(trail => {
+  marks.filter(mark => mark.is_visible_trail()).map(trail => {
     [trail.points[..2], trail.points.last_items(2)].map(end => (end[0], end[1])).sorted()
   })
 }

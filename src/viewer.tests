@@ -4,6 +4,7 @@ import ./contest { Match, Side }
 import ./league
 import ./notebook
 import ./page
+import ./style { Style, Stylesheet }
 
 // The whole page for a match, so that its tests also cover how the parts are put together.
 pub fn page_of(game: Match) -> Picture {
@@ -12,12 +13,20 @@ pub fn page_of(game: Match) -> Picture {
 
 pub type Picture { elements: List<Element> }
 
-data Element { tag: html.Tag, parent: Int?, text: Text = "", animations: List<Animation> = [] }
+data Element {
+  tag: html.Tag,
+  style: Style,
+  parent: Int?,
+  text: Text = "",
+  animations: List<Animation> = [],
+}
+
 data Animation { attribute: Text, times: List<Int>, values: List<List<F64>> }
 
 // An element as it looks at one moment, with all that it takes from the elements around it.
 pub data Mark {
   tag: read html.Tag,
+  style: read Style,
   text: Str,
   section: Text,  // the nearest id
   colour: Side?,  // none if it's in neither town's pencil
@@ -30,19 +39,25 @@ pub data Mark {
 pub fn Mark.get(self, attribute: Str) -> Str { @tag.get(attribute) else "" }
 pub fn Mark.uses(self, shape: Str) -> Bool { @tag.get("href")?.trim_prefix("#") == shape }
 
+pub fn Mark.is_visible_trail(self) -> Bool {
+  @get("class") == "trail" and @opacity == 100 and @style.line() is not none
+}
+
 // Where a town's sheet is on the page.
 pub fn sheet_of(marks: [Mark], side: Side) -> read Mark {
   marks.first_where(mark => mark.get("id") == "{side}-sheet") else panic("each town has a sheet")
 }
 
 pub fn Picture.new(svg: Str) -> Picture {
+  stylesheet = Stylesheet((svg.cut_text("<style>").1 else "").cut_text("</style>").0)
   var elements = List<Element>(), open = List<Int>()
   for token in html.tokens(svg) {
     match token {
       :start(tag) if tag.get("keytimes") is not none =>
         elements[open[open.size - 1]].animations.push(Animation(tag))
       :start(tag) => {
-        elements.push(Element { tag, parent: open.last() })
+        style = stylesheet.style_of(tag, open.last().map(at => elements[at].style))
+        elements.push(Element { tag, style, parent: open.last() })
         if not tag.is_self_closing { open.push(elements.size - 1) }
       }
       :end(_) => _ = open.pop()
@@ -82,10 +97,11 @@ fn Element.mark(self, around: Mark?, ms: Int?) -> Mark {
   }
 
   shift = @numbers("transform", ms)
-  opacity = @numbers("opacity", ms).first() else 1.0
+  opacity = @animated("opacity", ms)?.first() else @style.opacity()
   class = @tag.get("class") else ""
   Mark {
     tag: @tag,
+    style: @style,
     text: @text,
     section: if @tag.get("id") is some(id) { id } else { around?.section else "" },
     colour: if class == "faint" { none } else { Side.from_name(class) else around?.colour },
@@ -98,15 +114,16 @@ fn Element.mark(self, around: Mark?, ms: Int?) -> Mark {
 
 // An attribute's numbers. Of a transform, only the shift is read.
 fn Element.numbers(self, attribute: Str, ms: Int?) -> List<F64> {
-  if ms is some(now)
-      and @animations.first_where(it => it.attribute == attribute) is some(animation) {
-    return animation.at(now)
-  }
-
+  if @animated(attribute, ms) is some(numbers) { return numbers }
   value = @tag.get(attribute) else return []
   if attribute != "transform" { return parse_numbers(value) }
   shift = value.strip_prefix("translate(") else return []
   parse_numbers(shift.cut(')').0)
+}
+
+fn Element.animated(self, attribute: Str, ms: Int?) -> List<F64>? {
+  animation = try @animations.first_where(it => it.attribute == attribute)
+  animation.at(try ms)
 }
 
 fn Animation.new(tag: html.Tag) -> Animation {
