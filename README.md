@@ -68,7 +68,8 @@ everything that's printed or drawn.
   show each day with the match: whose sheet it is, the houses, trails, ground, skies, frost, hay,
   scores and notes. They also cover matches in which a town runs out.
 - They apply the stylesheet in src/art.svg too (src/style.tests), so a supper's trail only counts if
-  its line can be seen on the paper.
+  its line can be seen on the paper. A note has to look blue or red, as its town's heading does, and
+  have an arrow whose shape points up or down to that town's sheet.
 - test/replay.py runs the built program, and referees the match again from the saved SVG alone,
   including each note, as far as the picture shows it: it can't show whom a house steered by or
   waited for. It also adds up the standings again from the printed results.

@@ -1,7 +1,7 @@
 // These tests run the real main on a simulated machine.
 import server/scenarios { CommandResult, read_file, run_command }
 import ./timeline { dawn }
-import ./viewer { Picture }
+import ./viewer { Picture, sheet_of }
 
 fn with_tool(scene: fn()) { scenarios.run(main, autostart: false, scene) }
 
@@ -101,5 +101,15 @@ test "with no options, 92 trails can be seen on blue's sheet, and 93 on red's" w
     }
 
     expect ["blue-sheet", "red-sheet"].map(sheet => sheets.count(it => it == sheet)) == [92, 93]
+  })
+}
+
+test "seed 39 begins with a blue note that points up, then a red one, down" with scenarios {
+  with_tool(() => {
+    picture = saved_picture("--seed 39")
+    marks = picture.at(dawn(2) - 1)
+    expect sheet_of(marks, :blue).y < sheet_of(marks, :red).y
+    expect picture.read_note(0) == (:blue, :up)
+    expect picture.read_note(1) == (:red, :down)
   })
 }

@@ -1,7 +1,7 @@
 import ./habit { Habit }
 import ./samples { sample_season }
 import ./timeline { dawn }
-import ./viewer { Mark, Picture, page_of, sheet_of }
+import ./viewer { Mark, Picture, page_of, pencil, sheet_of }
 
 test "every note is written out whole, and they all fit in the margin" (
   seed: u32,
@@ -66,6 +66,9 @@ test "a note appears on its own night and stays, in its town's colour and pointi
   book = notebook.write(game)
   picture = page_of(game)
   for day in 0..game.length() {
+    side = book.notes[day].side
+    expect picture.read_note(day) == (side, if side == :blue { :up } else { :down })
+
     // Until the suppers have been had, there's nothing to say of the day.
     expect entries(picture.at(suppertime(day))).size == day
     marks = picture.at(dawn(day + 1) - 1)
@@ -83,6 +86,16 @@ test "a note appears on its own night and stays, in its town's colour and pointi
     lines = written.flat_map(entry => entry[1..].map(line => line.y))
     for at in 1..lines.size { expect lines[at] - lines[at - 1] >= 15 }
   }
+}
+
+test "each sheet is headed in the colour of its town's notes" {
+  game = contest.play(sample_season(1), :slowest, :middle)
+  picture = page_of(game)
+  side = each(Side.all)
+  titles = picture.at(none).filter(mark => mark.text == game.habit(side).title)
+
+  // It's there, and in the standings.
+  expect titles.map(title => pencil(title.style.fill())) == [side, side]
 }
 
 test "each number of the standings is under its own heading, and the two sides are in colour" {

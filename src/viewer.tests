@@ -1,8 +1,10 @@
 // Reads a drawing back as a viewer would, so that a test can ask what's on show at some moment.
+import colors { Color }
 import html
 import ./contest { Match, Side }
 import ./league
 import ./notebook
+import ./outline { points_of }
 import ./page
 import ./style { Style, Stylesheet }
 
@@ -11,7 +13,7 @@ pub fn page_of(game: Match) -> Picture {
   Picture(page.draw(game, notebook.write(game), league.standings([game]), 0))
 }
 
-pub type Picture { elements: List<Element> }
+pub type Picture { stylesheet: Stylesheet, elements: List<Element> }
 
 data Element {
   tag: html.Tag,
@@ -68,12 +70,49 @@ pub fn Picture.new(svg: Str) -> Picture {
     }
   }
 
-  Picture { elements }
+  Picture { stylesheet, elements }
 }
 
 // This attribute of every element that has it, whether or not it's on show.
 pub fn Picture.attributes(self, name: Str) -> List<Str> {
   @elements.filter_map(element => element.tag.get(name))
+}
+
+// The position of the element that a <use> draws.
+fn Picture.find_shape(self, user: html.Tag) -> Int {
+  id = (user.get("href") else "").trim_prefix("#")
+  @elements.find_where(element => element.tag.get("id") == id) else panic("the shape is defined")
+}
+
+// Whose pencil a reader would take this to be in, by its colour alone.
+pub fn pencil(colour: Color?) -> Side? {
+  ink = try colour
+  (red, green, blue) = (Int(ink.red()), Int(ink.green()), Int(ink.blue()))
+  if blue > max(red, green) + 40 {
+    :blue
+  } else if red > max(green, blue) + 40 {
+    :red
+  } else {
+    none
+  }
+}
+
+pub type Pointing = up | down
+
+// The pencil that a day's note and its arrow are in, and which way the arrow points.
+pub fn Picture.read_note(self, day: Int) -> (Side?, Pointing) {
+  note = @elements.find_where(element => element.tag.get("data-note") == "{day + 1}")
+  parts = @elements.filter(element => element.parent == note)
+  (arrow, lines) = (parts[0], parts[1..])
+  shape = @elements[@find_shape(arrow.tag)]
+  colour = pencil(@stylesheet.style_of(shape.tag, arrow.style).fill())
+  is_one_colour = lines.size > 0 and lines.all(line => pencil(line.style.fill()) == colour)
+
+  // A triangle points away from its level side.
+  [top, middle, bottom] = points_of(shape.tag.get("d") else "").sorted_by(corner => corner.y)
+    else panic("an arrow has three corners")
+  if (middle.y == top.y) == (middle.y == bottom.y) { panic("an arrow points up or down") }
+  (if is_one_colour { colour } else { none }, if middle.y == bottom.y { :up } else { :down })
 }
 
 // All that can be seen `ms` into the replay, or with none, in a viewer that can't animate.
