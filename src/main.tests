@@ -113,3 +113,14 @@ test "seed 39 begins with a blue note that points up, then a red one, down" with
     expect picture.read_note(1) == (:red, :down)
   })
 }
+
+test "when seed 26's red bakery halts on day ten, the valley's end is in view" with scenarios {
+  with_tool(() => {
+    picture = saved_picture("--seed 26")
+    marks = picture.at(each<Int?>(dawn(10) - 1, none))
+    bakery = marks.first_where(mark => mark.colour == :red and mark.get("data-house") == "bakery")
+    expect bakery is some(house) and house.x >= 1990
+    [left, _, across, _] = sheet_of(marks, :red).points else panic("it has a viewBox")
+    expect marks.any(mark => mark.text == "valley's end" and 2000 < mark.x < left + across)
+  })
+}
