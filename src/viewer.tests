@@ -34,6 +34,7 @@ pub data Mark {
   colour: Side?,  // none if it's in neither town's pencil
   x: Int,         // in paces on a sheet, and otherwise from the corner of the page
   y: Int,
+  scale: F64,
   opacity: Int,  // in percent
   points: List<Int>,
 }
@@ -44,6 +45,11 @@ pub fn Mark.uses(self, shape: Str) -> Bool { @tag.get("href")?.trim_prefix("#") 
 pub fn Mark.is_visible_trail(self) -> Bool {
   @get("class") == "trail" and @opacity == 100 and @style.line() is not none
 }
+
+// No less than a line of this text takes in the widest of the page's fonts.
+pub fn Mark.text_width(self, font_size: F64) -> F64 { 0.6 * font_size * F64(@text.size) }
+
+pub fn Mark.number(self, attribute: Str) -> F64 { parse_numbers(@get(attribute))[0] }
 
 // Where a town's sheet is on the page.
 pub fn sheet_of(marks: [Mark], side: Side) -> read Mark {
@@ -82,6 +88,14 @@ pub fn Picture.attributes(self, name: Str) -> List<Str> {
 fn Picture.find_shape(self, user: html.Tag) -> Int {
   id = (user.get("href") else "").trim_prefix("#")
   @elements.find_where(element => element.tag.get("id") == id) else panic("the shape is defined")
+}
+
+// How far east the paths that a <use> draws can reach.
+pub fn Picture.east_of(self, user: Mark) -> F64 {
+  shape = @find_shape(user.tag)
+  parts = [@elements[shape]] + @elements.filter(element => element.parent == shape)
+  eastings = parts.flat_map(part => points_of(part.tag.get("d") else "").map(point => point.x))
+  F64(user.x) + user.scale * (eastings.max() else panic("the shape has a path"))
 }
 
 // Whose pencil a reader would take this to be in, by its colour alone.
@@ -136,6 +150,8 @@ fn Element.mark(self, around: Mark?, ms: Int?) -> Mark {
   }
 
   shift = @numbers("transform", ms)
+  scale = around?.scale else 1.0
+  zoom = (@tag.get("transform") else "").cut_text("scale(").1 else "1"
   opacity = @animated("opacity", ms)?.first() else @style.opacity()
   class = @tag.get("class") else ""
   Mark {
@@ -144,8 +160,9 @@ fn Element.mark(self, around: Mark?, ms: Int?) -> Mark {
     text: @text,
     section: if @tag.get("id") is some(id) { id } else { around?.section else "" },
     colour: if class == "faint" { none } else { Side.from_name(class) else around?.colour },
-    x: left + rounded((shift.get(0) else 0.0) + (@numbers("x", ms).first() else 0.0)),
-    y: top + rounded((shift.get(1) else 0.0) + (@numbers("y", ms).first() else 0.0)),
+    x: left + rounded(scale * ((shift.get(0) else 0.0) + (@numbers("x", ms).first() else 0.0))),
+    y: top + rounded(scale * ((shift.get(1) else 0.0) + (@numbers("y", ms).first() else 0.0))),
+    scale: scale * parse_numbers(zoom.cut(')').0)[0],
     opacity: rounded(F64(around?.opacity else 100) * opacity),
     points: @numbers(if @tag.name == "svg" { "viewbox" } else { "points" }, ms).map(rounded),
   }
