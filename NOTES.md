@@ -1,9 +1,7 @@
 # Notes
 
 ## Open questions about the spec
-- **Should the valley have an end?** It ends 700 paces into the pasture, and the picture doesn't
-  show it. A fast house stops there, and the rest catch up. That decides about one match in 270.
-  The end could instead be drawn, or moved out of reach.
+None.
 
 ## Rules that must always hold
 1. Both sides of a match get the same ground, weather and friendships.
@@ -14,6 +12,7 @@
 5. Every pair of habits plays once, and the match that's replayed is the closest.
 6. The picture shows the match that was played: houses stop where they stopped, and there's one
    lantern trail for each supper.
+7. When a house has reached the valley's end, the picture shows what stopped it.
 
 ## Other rules
 - A resident may share several suppers in a night. Each pair of friends within walking distance
@@ -36,6 +35,9 @@
 - Each morning a tortoise may please itself for up to five hours before the habit takes over, and
   does so in both towns alike. Under "Stay where it's nice" it doesn't even do that.
 - Tortoises stay in the valley, and end each hour more than 66 paces from each other.
+- The valley ends 700 paces into the pasture. A dry-stone wall, labelled "valley's end", crosses both
+  sheets just beyond the nose of a tortoise that stands there. On a day when a house comes within ten
+  paces of the end, its sheet shows the wall and the whole label, all that day and night.
 - The naturalist falls for the town that's behind after three days, or for blue if they're level.
   That sways which true thing she notes and what she says of it, but never a score.
 - A note about the walk holds hour by hour. "A good four hours in the marsh" counts only whole hours

@@ -28,8 +28,8 @@ output. `--out` refuses `-` and named pipes, and `/dev/stdout` would mix the two
 | Stay where it's nice | doesn't move, and is here as a warning |
 
 A match lasts twelve days. Each tortoise that ends a day behind the frost eats one of the town's six
-bales of hay, and a town that needs a seventh has run out of grazing, and loses. NOTES.md has the
-finer rules.
+bales of hay, and a town that needs a seventh has run out of grazing, and loses. The pasture ends at
+a dry-stone wall, which stops the fastest houses. NOTES.md has the finer rules.
 
 ## What's proved, and what's tested
 Proved, for every run that finishes:
@@ -70,8 +70,14 @@ everything that's printed or drawn.
 - They apply the stylesheet in src/art.svg too (src/style.tests), so a supper's trail only counts if
   its line can be seen on the paper. A note has to look blue or red, as its town's heading does, and
   have an arrow whose shape points up or down to that town's sheet.
+- The wall at the valley's end has to cross the sheet, with its whole label in view, whenever a house
+  has reached it. The tortoises are measured from their drawings, and have to stop just short of it.
+  The width of text is estimated.
+- Six seasons' printed output is compared word for word with src/printed/.
 - test/replay.py runs the built program, and referees the match again from the saved SVG alone,
-  including each note, as far as the picture shows it: it can't show whom a house steered by or
-  waited for. It also adds up the standings again from the printed results.
+  including each note, which has to match a known wording in full, as far as the picture shows it:
+  it can't show whom a house steered by or waited for. It also adds up the standings again from the
+  printed results.
 
-No test looks at how the page renders in a browser, or at the other shapes and colours in src/art.svg.
+No test looks at how the page renders in a browser, at whether one thing hides another, or at the
+other shapes and colours in src/art.svg.

@@ -43,6 +43,13 @@
   <path d="M0 0h67v53H0z" fill="#a8d060" opacity=".3"/>
   <path d="M10 16l-3-6M12 16V8M14 16l4-6M44 43l-4-5M46 43v-8M48 43l3-6M50 12l-1-4M52 12l2-4" stroke="#7b984a" stroke-width=".8" stroke-linecap="round"/>
 </pattern>
+<pattern id="stones" class="pencil" width="22" height="74" patternUnits="userSpaceOnUse">
+  <path d="M2 0h18v74H2z" fill="#8d8473" stroke="none"/>
+  <path d="M1 3l3-2.5 7 1 1 8-3 4-7.5-1zM11 18l9-1.5 1.3 6-2.3 5-8.5-1zM1.5 29l8-1 10.5 1.5 1 5.5-3 3.5-15.5-.5L.7 34zM13 53l7-1 1.3 8-1.8 5.5-7-1zM.8 65l4-3.5 6 1.5.5 9-8.5 1.5z" fill="#e4ddcb"/>
+  <path d="M13 2l6-1.3 2.3 5-1 9L12 16zM2 15l7.5.5-.5 10.5-6 1.5L.7 22zM10 40l10-.5 1.3 6-2.3 5-8-.5zM1 51l9.5.5 1 8-8 1.5L.7 57z" fill="#cfc7b2"/>
+  <path d="M1.5 41l6.5-1.5 1.5 9-7.5 1zM12.5 66.5l8 1 .5 4.5-8 1.5z" fill="#f1ebda"/>
+  <path class="fine" d="M4 10l4-4M14 24l3-3M6 36l3-3M10 36l3-3M15 62l3-4M15 12l3-4M4 70l3-3M14 48l3-3"/>
+</pattern>
 <pattern id="frost" width="56" height="56" patternUnits="userSpaceOnUse">
   <path d="M0 0h56v56H0z" fill="#d5e6f2" opacity=".6"/>
   <path d="M14 9v10M9.7 11.5l8.6 5M9.7 16.5l8.6-5M42 39v6M39.4 40.5l5.2 3M39.4 43.5l5.2-3M30 28l14-14M2 50l14-14" stroke="#8fb2d0" stroke-width=".7" stroke-linecap="round"/>

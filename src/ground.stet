@@ -10,6 +10,13 @@ import ./town
 pub const overhang = 1500
 pub const extent = town.valley_length + 2 * overhang
 
+// A wall marks the valley's end. A waiting tortoise's bubble reaches 37 paces ahead of it.
+const wall = town.valley_length + 38
+const wall_width = 22
+
+// A view that goes this far east shows the wall and all of its label, in the widest font.
+pub const past_wall = wall + wall_width + 115
+
 pub fn draw(season: Season) -> Html {
   """
     <g id="ground" class="pencil faint">
@@ -17,6 +24,10 @@ pub fn draw(season: Season) -> Html {
     <rect x="{pasture}" y="{-overhang}" width="{extent}" height="{extent}" fill="url(#grass)" stroke="none"/>
     <path d="M{pasture} {-overhang}v{extent}" stroke="#668a40" stroke-dasharray="9 4 2 4"/>
     <text x="{pasture + 10}" y="-30" font-size="14" color="#5b7c38">winter pasture</text>
+    <g id="valley-end" transform="translate({wall} 0)">
+    <rect y="{-overhang}" width="{wall_width}" height="{extent}" fill="url(#stones)" stroke="none"/>
+    <text x="{wall_width + 8}" y="-30" font-size="14" color="#47423a">valley's end</text>
+    </g>
     {season.patches.map(patch => draw_patch(patch))}
     </g>
     """

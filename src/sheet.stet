@@ -19,6 +19,9 @@ const view_middle = 110
 // How much is shown beyond the outermost houses.
 const border = 60
 
+// A house that has got this far east has reached the valley's end.
+const near_end = town.valley_length - 10
+
 pub fn draw(game: Match, side: Side) -> Html {
   view = camera(game, side)
   """
@@ -65,12 +68,14 @@ fn spots_visited(game: Match, side: Side, day: Int) -> List<Spot> {
   spots
 }
 
-// The viewBox that shows all of these spots.
+// The viewBox that shows all of these spots, and the wall if any is up against it.
 fn frame(spots: [Spot]) -> List<Int> {
   eastings = spots.map(spot => spot.x)
-  west = eastings.min() else panic("a town has houses")
-  east = eastings.max() else panic("a town has houses")
-  across = max(east - west + 2 * border, view_width)
+  hindmost = eastings.min() else panic("a town has houses")
+  foremost = eastings.max() else panic("a town has houses")
+  west = hindmost - border
+  east = if foremost >= near_end { ground.past_wall } else { foremost + border }
+  across = max(east - west, view_width)
   down = across * view_height / view_width
   [(west + east - across) / 2, view_middle - down / 2, across, down]
 }
