@@ -1,7 +1,10 @@
 # Notes
 
 ## Open questions about the spec
-None.
+- **Should "Nobody ate alone" say which town?** Like every note it's about one town, as its colour
+  and arrow show, but more often than not the other sheet has someone alone that night (day ten of
+  seed 20). Rule 4 could be read to forbid that. It's unchanged, since only the pasture note's words
+  were to change. It could become "Nobody in the town ate alone."
 
 ## Rules that must always hold
 1. Both sides of a match get the same ground, weather and friendships.
