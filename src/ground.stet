@@ -10,7 +10,8 @@ import ./town
 pub const overhang = 1500
 pub const extent = town.valley_length + 2 * overhang
 
-// A wall marks the valley's end. A waiting tortoise's bubble reaches 37 paces ahead of it.
+// The wall at the valley's end just clears a waiting tortoise's bubble, which reaches 37 paces
+// east.
 const wall = town.valley_length + 38
 const wall_width = 22
 
