@@ -1,10 +1,9 @@
 # Notes
 
 ## Open questions about the spec
-- **Should "Nobody ate alone" say which town?** Like every note it's about one town, as its colour
-  and arrow show, but more often than not the other sheet has someone alone that night (day ten of
-  seed 20). Rule 4 could be read to forbid that. It's unchanged, since only the pasture note's words
-  were to change. It could become "Nobody in the town ate alone."
+- **Should a tortoise that's told to `rest` still have its whims?** The ticket has the rules begin once
+  the whim is over, so it does, and a file that only says `rest` drifts east a little before it runs
+  out. So "Stay where it's nice", which has no whims, is the one habit that no file can copy.
 
 ## Rules that must always hold
 1. Both sides of a match get the same ground, weather and friendships.
@@ -12,20 +11,29 @@
 3. A town that runs out of grazing never wins, and a town that stands still always runs out.
 4. Every margin note describes something that happened, in that town, on that day, and nothing on
    the page contradicts it.
-5. Every pair of habits plays once, and the match that's replayed is the closest.
+5. Every pair of habits plays once, and the match that's replayed is the closest of those in which
+   every watched habit played.
 6. The picture shows the match that was played: houses stop where they stopped, and there's one
    lantern trail for each supper.
 7. When a house has reached the valley's end, the picture shows what stopped it.
+8. Entering one more habit never changes an earlier match, and watching changes none.
+9. Each of the six walking habits can be written as a file, which then leads a town exactly as the
+   original does.
+10. Rules 2, 3 and 4 hold whatever a habit's file says.
+11. A habit's name appears exactly as it was written, and overlaps nothing.
 
 ## Other rules
 - A resident may share several suppers in a night. Each pair of friends within walking distance
   counts once, and the sturdier of their slippers set that distance.
 - Each pairing has its own ground and weather.
 - A win is worth two points and a draw one. Habits with equal points are ranked by suppers, which
-  include those of a town that later ran out.
+  include those of a town that later ran out. If those are equal too, the seven come first, in their
+  own order, and then the entrants in theirs.
+- After the seven's 21 matches, each entrant in turn plays red against every habit before it.
 - If both towns run out of grazing, both lose. A town's suppers on the night that it runs out count.
 - Of matches that end equally close, the one whose scores were closest night by night is replayed.
-  A match in which a town ran out is replayed only if every match had one.
+  Before either of those, fewer towns run out is closer.
+- When a habit is watched, the output says "The chosen match:", and the caption "A chosen match".
 - A seed gives the town thirteen friendships for the whole league. Everyone has at least two, and
   the bakery and the widower are always friends. The default seed is 104.
 - Rain and fog shorten the walk to supper, and slow a tortoise a little. Cold, scree, clover and
@@ -48,7 +56,18 @@
   by" another only in hours when it moved.
 - A house "slept in the winter pasture before the rest of the town" if it's there alone on the first
   night that any of its own town is, whichever town got there first.
+- "Nobody in the town ate alone" is about one town. Once either town has run out, no note says "Into
+  the lead". A house that's told to `wait for` another has waited for it, even if the other is ahead.
+- From the night that a town runs out, its sheet says "out of grazing".
+- The margin's standings show every habit, with the times that it ran out under "out". A name that's
+  too wide for its place on the page is written smaller.
 - The last night lingers just as it was, with its lanterns and any rain, fog or snow.
 - The picture is only for a file, and the results always go to standard output.
 - The picture replaces any file of its name. If it can't be saved, the command prints only the
   reason, and exits with 1. A bad option exits with 2.
+- A name's 29 characters are Unicode code points: letters, marks, numbers, punctuation, symbols and
+  the plain space. Names that differ only in case, or in how an accent was typed, are the same name.
+- A rule's words are in lower case, with any spaces between them. A `#` only begins a comment at the
+  start of a line. A file with a name and no rules just marches.
+- A habit's file is UTF-8, and any other can't be read. Only the first fault is reported: too many
+  options, then each file in turn, and then each `--watch`.
