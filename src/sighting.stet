@@ -231,7 +231,7 @@ pub fn Sighting.sentence(self) -> Text {
     :streak(pair, nights) => "{both(pair)} have dined {in_words(nights)} nights running."
     :near_miss(pair, paces) => "{both(pair)} missed supper by {counted(paces, "pace")}."
     :rained_off(pair) => "Only the rain kept {pair.one.called} from {pair.other.called}."
-    :nobody_alone => "Nobody ate alone."
+    :nobody_alone => "Nobody in the town ate alone."
     :took_lead(score, rival_score) => "Into the lead, {score} suppers to {rival_score}."
     :ate_hay(bales, left) =>
       "Frost caught {counted(bales, "house")}. Hay left: {counted(left, "bale")}."

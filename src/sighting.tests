@@ -145,7 +145,7 @@ test "the town as a whole" {
   expect said(nights("s"), "Nobody") == []
   everyone = Resident.all[1..].map(friend => Friendship(:bakery, friend))
   feast = Day { ..day_at(row), suppers: everyone }
-  expect said([feast], "Nobody") == ["Nobody ate alone."]
+  expect said([feast], "Nobody") == ["Nobody in the town ate alone."]
   expect said([day_at(row), feast], "lead", rival: (1, 6)) == ["Into the lead, 7 suppers to 6."]
   expect said([day_at(row), feast], "lead", rival: (1, 7)) == []
   expect said([feast, feast], "lead", rival: (1, 6)) == []

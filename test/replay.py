@@ -153,7 +153,7 @@ def is_true(fact, day, town, rival):
     if says("Only the rain kept {who} from {who}"):
         is_between = reach(pair, "rain") < town.gap(pair, day) <= reach(pair, "fine")
         return town.weather[day] == "rain" and is_between
-    if says("Nobody ate alone"):
+    if says("Nobody in the town ate alone"):
         return company[day] == set(SLIPPERS)
     if says(r"Into the lead, \d+ suppers to \d+"):
         mine, theirs = town.score(day + 1), rival.score(day + 1)

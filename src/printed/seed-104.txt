@@ -41,7 +41,7 @@ The closest match: “Keep the slowest in sight” (blue) v “Seek whoever you 
   red   Day eight. Post office and the astronomer dined after four nights apart. If one likes that sort of thing.
   blue  Day nine. Bakery waited for the widower again. How nice.
   blue  Day ten. Frost caught one house. Hay left: five bales. Courage, my dears.
-  blue  Day eleven. Nobody ate alone. Oh, my darlings.
+  blue  Day eleven. Nobody in the town ate alone. Oh, my darlings.
   red   Day twelve. Into the lead, 93 suppers to 92. I record this under protest.
 “Seek whoever you miss most” wins, by 93 suppers to 92. The method is clearly at fault.
 

@@ -40,7 +40,7 @@ The closest match: “Follow last night's neighbour” (blue) v “March till lu
   blue  Day seven. Lighthouse and the astronomer had their first supper together. Well done, them.
   blue  Day eight. Only the rain kept the widower from the lighthouse. Poor things.
   blue  Day nine. Post office slept in the winter pasture before the rest of the town. How nice.
-  red   Day ten. Nobody ate alone. Luck.
+  red   Day ten. Nobody in the town ate alone. Luck.
   blue  Day eleven. Bakery and the astronomer have dined eleven nights running. Oh, my darlings.
   blue  Day twelve. Frost caught one house. Hay left: five bales. I love them regardless.
 “March till lunch, then call” wins, by 57 suppers to 55. The method is clearly at fault.

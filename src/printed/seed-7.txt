@@ -41,7 +41,7 @@ The closest match: “Seek whoever you miss most” (blue) v “Make for the mid
   blue  Day eight. The widower steered by the astronomer most of the day. If one likes that sort of thing.
   red   Day nine. The astronomer slept in the winter pasture before the rest of the town. How nice.
   blue  Day ten. Bakery and the widower dined after seven nights apart. Luck.
-  blue  Day eleven. Nobody ate alone. Vulgar.
+  blue  Day eleven. Nobody in the town ate alone. Vulgar.
   red   Day twelve. Bakery and the widower have dined twelve nights running. Science be hanged: hurrah.
 “Make for the middle” wins, by 84 suppers to 81. As any impartial observer would have hoped.
 
