@@ -1,6 +1,6 @@
 // The herding habits. Each hour, a habit looks around from one house, and says what to aim for.
 import ./season { Weather }
-import ./town { Resident, StreetPlan }
+import ./town { Resident, StreetPlan, are_within }
 
 pub table Habit | title: Str {
   slowest       | "Keep the slowest in sight"
@@ -25,34 +25,65 @@ pub data Outlook {
   me: Resident,
   hour: Int,
   weather: Weather,
+  frost: Int,  // where its line will be tonight
   now: StreetPlan,
   last_night: StreetPlan,
   friends: [Resident],  // The one who has gone longest without supper with `me` comes first.
 }
 
+// Whom a house may steer by or wait for.
+pub type Who =
+  | hindmost
+  | neighbour  // last night's
+  | missed
+  | friend  // the nearest
+  | house(Resident)
+
 // How far the slowest may fall behind before the others wait.
 const patience = 140
-const lunchtime = 4
+pub const lunchtime = 4
 
 pub fn Habit.aim(self, outlook: Outlook) -> Aim {
   match self {
     :slowest => keep_slowest_in_sight(outlook)
-    :neighbour => outlook.follow(outlook.nearest(Resident.all, outlook.last_night))
-    :missed => outlook.follow(outlook.friends.first_where(friend => outlook.sees(friend)))
-    :middle => if outlook.nearest(Resident.all, outlook.now) is none { :march } else { :gather }
-    :bread => outlook.follow(if outlook.me == :bakery { none } else { Resident.bakery })
+    :neighbour => outlook.follow(:neighbour)
+    :missed => outlook.follow(:missed)
+    :middle => if outlook.sees_anyone() { :gather } else { :march }
+    :bread => outlook.follow(:house(:bakery))
     :lunch if outlook.hour < lunchtime => :march
-    :lunch => outlook.follow(outlook.nearest(outlook.friends, outlook.now))
+    :lunch => outlook.follow(:friend)
     :stay => :rest
   }
 }
 
 fn keep_slowest_in_sight(outlook: Outlook) -> Aim {
-  visible = Resident.all.filter(other => outlook.sees(other))
-  last = visible.min_by(other => outlook.now.at(other).x) else return :march
-  lead = outlook.now.at(outlook.me).x - outlook.now.at(last).x
-  if lead > patience { :wait_for(last) } else { :march }
+  last = outlook.pick(:hindmost) else return :march
+  if outlook.lead_over(last) > patience { :wait_for(last) } else { :march }
 }
+
+// Whether `other` is another house, and near enough to be seen in this weather.
+pub spec fn is_in_sight(outlook: Outlook, other: Resident) -> Bool {
+  here = outlook.now.spots[Int(outlook.me)]
+  other != outlook.me and are_within(outlook.weather.sight, here, outlook.now.spots[Int(other)])
+}
+
+// Returns none if nobody in sight will do.
+pub fn Outlook.pick(self, who: Who) -> Resident? {
+  claim if result is some(other) { is_in_sight(self, other) }
+
+  match who {
+    :hindmost => Resident.all.filter(other => @sees(other)).min_by(other => @now.at(other).x)
+    :neighbour => @nearest(Resident.all, @last_night)
+    :missed => @friends.first_where(friend => @sees(friend))
+    :friend => @nearest(@friends, @now)
+    :house(other) => if @sees(other) { other } else { none }
+  }
+}
+
+// How much further west `other` is.
+pub fn Outlook.lead_over(self, other: Resident) -> Int { @now.at(@me).x - @now.at(other).x }
+
+pub fn Outlook.sees_anyone(self) -> Bool { Resident.all.any(other => @sees(other)) }
 
 fn Outlook.sees(self, other: Resident) -> Bool {
   other != @me and @now.at(@me).is_within(@weather.sight, @now.at(other))
@@ -65,6 +96,6 @@ fn Outlook.nearest(self, among: [Resident], plan: StreetPlan) -> Resident? {
 }
 
 // With nobody in sight to follow, a tortoise heads for the pasture.
-fn Outlook.follow(self, leader: Resident?) -> Aim {
-  if leader is some(other) and @sees(other) { :follow(other) } else { :march }
+fn Outlook.follow(self, who: Who) -> Aim {
+  if @pick(who) is some(other) { :follow(other) } else { :march }
 }

@@ -6,7 +6,7 @@ const row = StreetPlan { spots: array_of(house => Spot { x: house * 70, y: 0 }) 
 const friends = [Resident.beekeeper, Resident.library]
 
 fn from(me: Resident) -> Outlook {
-  Outlook { me, hour: 0, weather: :fine, now: row, last_night: row, friends }
+  Outlook { me, hour: 0, weather: :fine, frost: 0, now: row, last_night: row, friends }
 }
 
 test "those who are well ahead wait for the hindmost house that they can see" {

@@ -133,7 +133,7 @@ pub fn travel(season: Season, habit: Habit) -> Journey {
 
     forecast = season.forecasts[number]
     friends = Resident.all.map(me => friends_by_longing(me, season.friendships, days))
-    hours = walk.walk_day(season, forecast, habit, dawn, friends)
+    hours = walk.walk_day(season, forecast, frost_line(number), habit, dawn, friends)
     dusk = hours[hours_per_day - 1].plan
     hay -= bales_needed(dusk, number)
     suppers = supper.suppers(season.friendships, dusk, forecast.weather)

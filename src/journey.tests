@@ -50,11 +50,12 @@ test "a tortoise has its whim first, and then the habit steers by that day's tow
   var now = season.start
   for number, day in days {
     last_night = now
+    frost = 68 + 112 * number
     for hour, record in day.hours {
       for me in Resident.all {
         whim = season.forecasts[number].whims[Int(me)]
         friends = friends_by_longing(me, season.friendships, days[..number])
-        outlook = Outlook { me, hour, weather: day.weather, now, last_night, friends }
+        outlook = Outlook { me, hour, weather: day.weather, frost, now, last_night, friends }
         has_whim = hour < whim.hours and habit != :stay
         expect record.aims[Int(me)]
           == if has_whim { Aim.wander(whim.toward) } else { habit.aim(outlook) }

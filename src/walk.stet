@@ -73,6 +73,7 @@ pub spec fn is_walkable(season: Season, weather: Weather, dawn: StreetPlan, hour
 pub fn walk_day(
   season: Season,
   forecast: Forecast,
+  frost: Int,
   habit: Habit,
   dawn: StreetPlan,
   friends: [List<Resident>],
@@ -100,6 +101,7 @@ pub fn walk_day(
           me: Resident.all[house],
           hour,
           weather: forecast.weather,
+          frost,
           now: plan,
           last_night: dawn,
           friends: friends[house],
