@@ -101,9 +101,9 @@ pub fn Match.verdict(self) -> Text {
 
   loser = @journey(side.rival())
   if loser.ran_out() {
-    return "“{@habit(side).title}” wins, as the other town runs out of grazing."
+    return "“{@habit(side).title()}” wins, as the other town runs out of grazing."
   }
 
   suppers = @journey(side).score().with_noun("supper", "suppers")
-  "“{@habit(side).title}” wins, by {suppers} to {loser.score()}."
+  "“{@habit(side).title()}” wins, by {suppers} to {loser.score()}."
 }

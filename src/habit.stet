@@ -1,15 +1,35 @@
 // The herding habits. Each hour, a habit looks around from one house, and says what to aim for.
+import unicode
+import ./rule { Rule }
 import ./season { Weather }
 import ./town { Resident, StreetPlan, are_within }
 
-pub table Habit | title: Str {
-  slowest       | "Keep the slowest in sight"
-  neighbour     | "Follow last night's neighbour"
-  missed        | "Seek whoever you miss most"
-  middle        | "Make for the middle"
-  bread         | "Follow the smell of bread"
-  lunch         | "March till lunch, then call"
-  stay          | "Stay where it's nice"
+pub type Habit = slowest | neighbour | missed | middle | bread | lunch | stay | entered(Entrant)
+
+// The habits that play in every league.
+pub const regulars = [Habit.slowest, :neighbour, :missed, :middle, :bread, :lunch, :stay]
+
+// A habit of someone's own.
+pub data Entrant { name: Name, rules: List<Rule> }
+
+pub const longest_name = 29
+
+pub type Name = Text
+  where 1 <= it.char_count() <= longest_name and is_printable(it) and it.trim() == it
+
+pub fn is_printable(text: Str) -> Bool { text.chars.all(char => unicode.is_printable(char)) }
+
+pub fn Habit.title(self) -> Str {
+  match self {
+    :slowest => "Keep the slowest in sight"
+    :neighbour => "Follow last night's neighbour"
+    :missed => "Seek whoever you miss most"
+    :middle => "Make for the middle"
+    :bread => "Follow the smell of bread"
+    :lunch => "March till lunch, then call"
+    :stay => "Stay where it's nice"
+    :entered(entrant) => entrant.name
+  }
 }
 
 pub type Aim =
@@ -53,6 +73,7 @@ pub fn Habit.aim(self, outlook: Outlook) -> Aim {
     :lunch if outlook.hour < lunchtime => :march
     :lunch => outlook.follow(:friend)
     :stay => :rest
+    :entered(entrant) => rule.obey(entrant.rules, outlook)
   }
 }
 

@@ -57,7 +57,7 @@ expect Habit.stay.aim(from(:post)) == :rest
 
 test "with nobody in sight, every house but a stay-at-home just marches" (me: Resident) {
   apart = StreetPlan { spots: array_of(house => Spot { x: house * 111, y: 0 }) }
-  for habit in Habit.all {
+  for habit in regulars {
     expect habit.aim(Outlook { ..from(me), hour: 7, weather: :fog, now: apart })
       == if habit == :stay { Aim.rest } else { Aim.march }
   }

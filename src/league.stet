@@ -1,43 +1,78 @@
 // Every pairing of habits, the standings, and the match that's worth replaying.
 import random
 import ./contest { Match, Outcome, Side, gaps_until }
-import ./habit { Habit }
+import ./habit { Habit, regulars }
 import ./season { Season, day_count }
-import ./town
+import ./town { Friendship }
 
 // The town keeps its friendships all through, and each match has its own ground and weather.
-pub fn play_all(seed: u64) -> List<Match> {
-  // Every two habits meet once, and none meets itself.
+pub type League {
+  rng: random.Rng,
+  friendships: List<Friendship>,
+  pub readonly habits: List<Habit>,
+  pub readonly matches: List<Match>,
+}
+  // Every two habits meet once, none meets itself, and no other habit plays.
   claim every one: Habit, other: Habit {
-    meetings(result, one, other) + meetings(result, other, one) == if one == other { 0 } else { 1 }
+    meetings(@matches, one, other) + meetings(@matches, other, one)
+      == Int(one != other and @habits.has(one) and @habits.has(other))
   }
 
-  claim every game in result { game.season.friendships == result[0].season.friendships }
-  claim every game in result { season.has_no_repeats(game.season.friendships) }
-  claim every game in result { town.is_roomy(game.season.start) }
+  claim every habit: Habit { @habits.count(it => it == habit) <= 1 }
+  claim every game in @matches { game.season.friendships == @friendships }
+  claim season.has_no_repeats(@friendships)
+  claim every game in @matches { town.is_roomy(game.season.start) }
+
+// Plays every pairing of the regular habits.
+pub fn League.new(seed: u64) -> League {
+  claim result.habits == regulars
 
   var rng = random.new(seed)
   friendships = season.make_friends(edit rng)
   var matches = List<Match>()
-  for at, blue in Habit.all {
+  for at, blue in regulars {
     invariant every game in matches { game.season.friendships == friendships }
 
     // Each habit before this one has met all of those after it.
     invariant every one: Habit, other: Habit {
-      meetings(matches, one, other) == Int(Int(one) < at and Int(one) < Int(other))
+      meetings(matches, one, other) == Int(place(one) < at and place(one) < place(other) < 7)
     }
 
-    for played, red in Habit.all[at + 1..] {
+    for played, red in regulars[at + 1..] {
       invariant every one: Habit, other: Habit {
         meetings(matches, one, other)
-          == Int(Int(one) < Int(other) and (Int(one), Int(other)) <= (at, at + played))
+          == Int(place(one) < place(other) < 7 and (place(one), place(other)) <= (at, at + played))
       }
 
       matches.push(contest.play(Season(edit rng, friendships), blue, red))
     }
   }
 
-  matches
+  League { rng, friendships, habits: regulars, matches }
+}
+
+// Where a habit comes among the regulars. An entrant comes after them all.
+spec fn place(habit: Habit) -> Int { regulars.find(habit) else 7 }
+
+// The newcomer plays red against every habit before it.
+pub fn League.enter(edit self, newcomer: Habit) {
+  require not @habits.has(newcomer)
+  claim @habits == old @habits + [newcomer]
+
+  // No earlier match changes.
+  claim @matches.size == (old @matches).size + (old @habits).size
+  claim @matches[..(old @matches).size] == old @matches
+
+  claim every at, rival in old @habits {
+    game = @matches[(old @matches).size + at]
+    game.habit(:blue) == rival and game.habit(:red) == newcomer
+  }
+
+  for rival in @habits {
+    @matches.push(contest.play(Season(edit @rng, @friendships), rival, newcomer))
+  }
+
+  @habits.push(newcomer)
 }
 
 spec fn meetings(matches: [Match], blue: Habit, red: Habit) -> Int {
@@ -81,10 +116,13 @@ pub fn Standing.points(self) -> Int {
   2 * @won + @drew
 }
 
-// The best comes first: by points, and then by suppers.
-pub fn standings(matches: [Match]) -> List<Standing> {
+// The best comes first: by points, then by suppers, and then in the order of `habits`.
+pub fn standings(habits: [Habit], matches: [Match]) -> List<Standing> {
   // Each habit has one row, which adds up its own matches.
-  claim every habit: Habit { result.count(row => row.habit == habit) == 1 }
+  claim every habit: Habit {
+    result.count(row => row.habit == habit) == habits.count(it => it == habit)
+  }
+
   claim every row in result { adds_up(row, matches) }
 
   // No habit is placed below one that did worse.
@@ -92,7 +130,7 @@ pub fn standings(matches: [Match]) -> List<Standing> {
     merit(result[high]) >= merit(result[low])
   }
 
-  rows = Habit.all.map(habit => standing(habit, matches))
+  rows = habits.map(habit => standing(habit, matches))
   rows.sorted_by(row => (-row.points(), -row.suppers))
 }
 

@@ -1,12 +1,14 @@
+import ./habit { Entrant }
+import ./rule
 import ./samples { sample_season }
 
 test "every two habits meet once, in a town with the same friendships" {
-  matches = play_all(each(u64(0), u64.max_value()))
+  matches = League(each(u64(0), u64.max_value())).matches
   expect matches.size == 21
-  for one in Habit.all {
-    for other in Habit.all {
+  for first, one in regulars {
+    for second, other in regulars {
       meetings = matches.count(game => game.habit(:blue) == one and game.habit(:red) == other)
-      expect meetings == if Int(one) < Int(other) { 1 } else { 0 }
+      expect meetings == if first < second { 1 } else { 0 }
     }
   }
 
@@ -20,8 +22,8 @@ test "every two habits meet once, in a town with the same friendships" {
 }
 
 test "the standings add up, in order, and standing still comes last" {
-  matches = play_all(u64(each(0..8)))
-  rows = standings(matches)
+  matches = League(u64(each(0..8))).matches
+  rows = standings(regulars, matches)
   expect rows.all(row => row.won + row.drew + row.lost == 6 and row.ran_out <= row.lost)
   expect rows.sum(row => row.won) == matches.count(game => game.winner() is not none)
   expect rows.sum(row => row.suppers)
@@ -38,17 +40,43 @@ test "two towns that tie by standing still aren't a close match" {
 
 test "of two dead heats, the one that was level all the way is picked, wherever it's listed" {
   level = contest.play(sample_season(1), :middle, :middle)
-  uneven = closest(play_all(5))
+  uneven = closest(League(5).matches)
   expect level.outcome(:blue) == :drew and uneven.outcome(:blue) == :drew
   expect closest([level, uneven]) == level
   expect closest([uneven, level]) == level
 }
 
 test "no finished match ends closer than the closest" {
-  matches = play_all(u64(each(0..8)))
+  matches = League(u64(each(0..8))).matches
   finished = matches.filter(game => Side.all.all(side => not game.journey(side).ran_out()))
   margins = finished.map(game => (game.journey(:blue).score() - game.journey(:red).score()).abs())
   best = closest(matches)
   expect finished.has(best)
   expect margins.min() == (best.journey(:blue).score() - best.journey(:red).score()).abs()
+}
+
+test "each entrant plays red against every habit before it, and changes no earlier match" (
+  seed: u64,
+  rules: [List<rule.Rule>; 3],
+) {
+  set_time_limit(120s)
+  var played = League(seed)
+  for at, name in ["One", "Two", "Three"] {
+    before = copy played
+    newcomer = Habit.entered(Entrant { name, rules: rules[at] })
+    played.enter(newcomer)
+    expect played.matches[..before.matches.size] == before.matches
+    added = played.matches[before.matches.size..]
+    expect added.map(game => game.habit(:blue)) == before.habits
+    expect added.all(game => game.habit(:red) == newcomer)
+  }
+
+  expect played.matches.size == 45
+  expect Set.of(played.matches.map(game => game.season.forecasts)).size == 45
+}
+
+test "habits that are level on points and suppers stay in the order that they entered" {
+  entrants = ["Zed", "Abe"].map(name => Habit.entered(Entrant { name, rules: [] }))
+  habits = regulars[..] + entrants
+  expect standings(habits, []).map(row => row.habit) == habits
 }

@@ -1,6 +1,6 @@
 import cli
 import io
-import ./league
+import ./league { League }
 import ./notebook
 import ./page
 import ./report
@@ -15,8 +15,9 @@ Options is cli.Cli { seed as "-s --seed", out as "-o --out" }
 
 fn main() -> u8 {
   options = cli.read<Options>("supper") catch e { return cli.report(e) }
-  matches = league.play_all(options.seed)
-  standings = league.standings(matches)
+  played = League(options.seed)
+  matches = played.matches
+  standings = league.standings(played.habits, matches)
   closest = league.closest(matches)
   book = notebook.write(closest)
 

@@ -17,7 +17,7 @@ pub fn standings(rows: [Standing], game: Match) -> Html {
   for at, row in rows {
     side = Side.all.first_where(side => game.habit(side) == row.habit)
     numbers = [row.won, row.drew, row.lost, row.suppers, row.points()].map(number => "{number}")
-    lines.push(table_row(at + 1, side?.name else "", row.habit.title, numbers))
+    lines.push(table_row(at + 1, side?.name else "", row.habit.title(), numbers))
   }
 
   """

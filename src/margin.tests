@@ -92,7 +92,7 @@ test "each sheet is headed in the colour of its town's notes" {
   game = contest.play(sample_season(1), :slowest, :middle)
   picture = page_of(game)
   side = each(Side.all)
-  titles = picture.at(none).filter(mark => mark.text == game.habit(side).title)
+  titles = picture.at(none).filter(mark => mark.text == game.habit(side).title())
 
   // It's there, and in the standings.
   expect titles.map(title => pencil(title.style.fill())) == [side, side]

@@ -101,7 +101,7 @@ test "she begins with bare facts, and ends with opinions" {
 test "her notes are varied, and turn more and more to her favourite" {
   var early = 0, late = 0
   for seed in 0..12 {
-    book = write(league.closest(league.play_all(u64(seed))))
+    book = write(league.closest(league.League(u64(seed)).matches))
     expect Set.of(book.notes.map(note => about(note.sighting).0)).size >= 7
     early += book.notes.first_items(3).count(note => note.side == book.favourite)
     late += book.notes.last_items(3).count(note => note.side == book.favourite)

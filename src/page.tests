@@ -1,7 +1,7 @@
-import ./habit { Habit }
+import ./habit { Habit, regulars }
 import ./samples { sample_season }
 import ./timeline { dawn, loop_ms }
-import ./viewer { Mark, page_of }
+import ./viewer { Mark, Picture, page_of }
 
 test "any match can be drawn, with its standings, notes and verdict, however early it ends" (
   seed: u32,
@@ -9,9 +9,9 @@ test "any match can be drawn, with its standings, notes and verdict, however ear
   red: Habit,
 ) {
   game = contest.play(sample_season(seed), blue, red)
-  picture = draw(game, notebook.write(game), league.standings([game]), seed)
-  expect picture.count("data-note=") == game.length()
-  expect picture.count("data-house=") == 16
+  picture = draw(game, notebook.write(game), league.standings(regulars, [game]), seed)
+  expect Picture(picture).attributes("data-note").size == game.length()
+  expect Picture(picture).attributes("data-house").size == 16
   expect picture.contains("Standings") and picture.contains("id=\"verdict\"")
   for side in contest.Side.all {
     expect picture.contains(">{game.journey(side).score().with_noun("supper", "suppers")}</text>")

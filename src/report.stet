@@ -6,11 +6,11 @@ import ./notebook { Notebook }
 
 pub fn results(matches: [Match]) -> Text {
   rows: List<List<Text>> = matches.map(game => [
-    Text(game.habit(:blue).title),
+    Text(game.habit(:blue).title()),
     score(game, :blue),
     "v",
     score(game, :red),
-    Text(game.habit(:red).title),
+    Text(game.habit(:red).title()),
   ])
   unicode.format_table(rows, [Align.left, :right, :left, :left])
     + "* ran out of grazing, and so lost\n"
@@ -25,7 +25,7 @@ pub fn standings(rows: [Standing]) -> Text {
   var cells: List<List<Text>> = [["Habit", "Won", "Drew", "Lost", "Ran out", "Suppers", "Points"]]
   for row in rows {
     numbers = [row.won, row.drew, row.lost, row.ran_out, row.suppers, row.points()]
-    cells.push([Text(row.habit.title)] + numbers.map(number => "{number}"))
+    cells.push([Text(row.habit.title())] + numbers.map(number => "{number}"))
   }
 
   unicode.format_table(cells, [Align.left, :right, :right, :right, :right, :right, :right])
@@ -33,7 +33,7 @@ pub fn standings(rows: [Standing]) -> Text {
 
 pub fn closest(game: Match, book: Notebook) -> Text {
   rows: List<List<Text>> = book.notes.map(note => ["  {note.side}", book.words(note)])
-  "The closest match: “{game.habit(:blue).title}” (blue) v “{game.habit(:red).title}” (red)\n"
+  "The closest match: “{game.habit(:blue).title()}” (blue) v “{game.habit(:red).title()}” (red)\n"
     + unicode.format_table(rows, [])
     + "{game.verdict()} {book.last_word(game)}\n"
 }

@@ -20,9 +20,9 @@ test "a result has each score beside its own habit, starred if that town ran out
     "{days.sum(day => day.suppers.size)}{star}"
   })
 
-  expect cells(results([game])) == [
-    [Text(blue.title), scores[0], "v", scores[1], Text(red.title)],
-    ["* ran out of grazing, and so lost"],
+  expect results([game]).lines() == [
+    "{blue.title()}  {scores[0]}  v  {scores[1]}  {red.title()}",
+    "* ran out of grazing, and so lost",
   ]
 }
 
@@ -45,12 +45,13 @@ test "the closest match names each side's habit, and marks each note with its ow
 ) {
   game = contest.play(sample_season(seed), blue, red)
   book = notebook.write(game)
-  lines = cells(closest(game, book))
+  printed = closest(game, book)
+  lines = printed.lines()
   expect lines.size == book.notes.size + 2
-  expect lines[0] == ["The closest match: “{blue.title}” (blue) v “{red.title}” (red)"]
+  expect lines[0] == "The closest match: “{blue.title()}” (blue) v “{red.title()}” (red)"
   for day, note in book.notes {
-    expect lines[day + 1] == [Text(note.side.name), book.words(note)]
+    expect cells(lines[day + 1]) == [[Text(note.side.name), book.words(note)]]
   }
 
-  expect lines[lines.size - 1] == ["{game.verdict()} {book.last_word(game)}"]
+  expect lines[lines.size - 1] == "{game.verdict()} {book.last_word(game)}"
 }

@@ -13,7 +13,7 @@ pub fn heading(game: Match, side: Side, book: Notebook) -> Html {
   doodles: Html = if side == book.favourite { endearments(game) } else { "" }
   """
     <g class="{side}">
-    <text y="-12" font-size="22">{game.habit(side).title}</text>
+    <text y="-12" font-size="22">{game.habit(side).title()}</text>
     {doodles}{hay(game, side)}{suppers(game, side)}
     </g>
     """

@@ -13,6 +13,9 @@ fn texts(marks: [Mark]) -> List<Text> {
   marks.filter(mark => mark.tag.name == "text").map(mark => Text(mark.text))
 }
 
+// A habit's name may be in brackets too, but that's at the sheet's left edge.
+fn is_endearment(mark: Mark) -> Bool { mark.text.starts_with("(") and mark.x > 100 }
+
 // A moment when a day's walk is over and nobody has set out to supper, and one when they've all
 // arrived.
 fn before_supper(day: Int) -> Int { dusk(day) }
@@ -33,9 +36,8 @@ test "each sheet is headed with its own habit, hay and running total, in its own
         total = past.sum(night => night.suppers.size).with_noun("supper", "suppers")
         heading = heading_of(marks, side)
         expect heading.all(mark => mark.colour != side.rival())
-        expect texts(heading.filter(mark => mark.colour == side))
-            .filter(text => not text.starts_with("("))
-          == [Text(habit.title), total]
+        expect texts(heading.filter(mark => mark.colour == side and not is_endearment(mark)))
+          == [Text(habit.title()), total]
 
         // An eaten bale is left as a ghost.
         bales = heading.filter(mark => mark.uses("bale"))
@@ -103,7 +105,7 @@ test "her endearments go to her favourite alone, one more every three days" {
     marks = picture.at(after_supper(day))
     for side in Side.all {
       count = if side == favourite { day / 3 } else { 0 }
-      expect texts(heading_of(marks, side)).filter(text => text.starts_with("("))
+      expect texts(heading_of(marks, side).filter(mark => is_endearment(mark)))
         == ["(promising)", "(rather dear)", "(mine)"][..count].map(text => Text(text))
     }
   }

@@ -2,6 +2,7 @@
 import colors { Color }
 import html
 import ./contest { Match, Side }
+import ./habit { regulars }
 import ./league
 import ./notebook
 import ./outline { points_of }
@@ -10,7 +11,7 @@ import ./style { Style, Stylesheet }
 
 // The whole page for a match, so that its tests also cover how the parts are put together.
 pub fn page_of(game: Match) -> Picture {
-  Picture(page.draw(game, notebook.write(game), league.standings([game]), 0))
+  Picture(page.draw(game, notebook.write(game), league.standings(regulars, [game]), 0))
 }
 
 pub type Picture { stylesheet: Stylesheet, elements: List<Element> }
