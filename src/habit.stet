@@ -17,7 +17,7 @@ pub const longest_name = 29
 pub type Name = Text
   where 1 <= it.char_count() <= longest_name and is_printable(it) and it.trim() == it
 
-pub fn is_printable(text: Str) -> Bool { text.chars.all(char => unicode.is_printable(char)) }
+fn is_printable(text: Str) -> Bool { text.chars.all(char => unicode.is_printable(char)) }
 
 pub fn Habit.title(self) -> Str {
   match self {
@@ -31,6 +31,11 @@ pub fn Habit.title(self) -> Str {
     :entered(entrant) => entrant.name
   }
 }
+
+pub fn Habit.is_called(self, name: Str) -> Bool { caseless(@title()) == caseless(name) }
+
+// The same for texts that differ only in case, or in how an accent was typed.
+pub fn caseless(text: Str) -> Text { unicode.nfc(unicode.fold_full(unicode.nfd(text))) }
 
 pub type Aim =
   | rest

@@ -78,7 +78,7 @@ fn Puppet.draw(self, side: Side, who: Resident) -> Html {
     </g>
     {@patience.fade(waiting_mark)}
     </g>
-    <text class="label" y="30">{who.called.trim_prefix("the ")}</text>
+    <text class="label" y="30">{who.label()}</text>
     </g>
     """
 }

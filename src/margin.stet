@@ -97,7 +97,7 @@ pub fn friendships(pairs: [Friendship]) -> Html {
   houses: List<Html> = Resident.all.map(who => """
     <g transform="translate({key_x(who)} 984)">
     <use href="#{who}" transform="scale(.8)" fill="url(#olive)"/>
-    <text class="label" y="{-4 + Int(who) % 2 * 9}">{who.called.trim_prefix("the ")}</text>
+    <text class="label" y="{-4 + Int(who) % 2 * 9}">{who.label()}</text>
     </g>
     """)
   """

@@ -13,6 +13,9 @@ pub table Resident | called: Str       | subject: Str     | tortoise: Str | pace
   beekeeper        | "the beekeeper"   | "The beekeeper"  | "Treacle"     | 25         | 110
 }
 
+// What the picture calls a house, and so what a habit's file does.
+pub fn Resident.label(self) -> Str { @called.trim_prefix("the ") }
+
 pub type Pace = Int where 0 <= it <= 50
 pub type Reach = Int where 0 <= it <= 200
 
