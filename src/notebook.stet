@@ -22,6 +22,11 @@ pub fn write(game: Match) -> Notebook {
   claim result.notes.size == game.length()
   claim every day, note in result.notes { note.day == day and is_true(note, game) }
 
+  // Once either town has run out, there's no lead to take.
+  claim every note in result.notes, side: Side {
+    if note.sighting is :took_lead(_, _) { not has_run_out(game, side, note.day) }
+  }
+
   // She falls for the town that's behind after three days, or for blue if they're level.
   claim (result.favourite == :red)
     == (suppers_shared(game.journey(:red).days, 3) < suppers_shared(game.journey(:blue).days, 3))
@@ -44,6 +49,11 @@ pub spec fn is_true(note: Note, game: Match) -> Bool {
     and truth.is_fact(note.sighting, scene(game, note.side, note.day))
 }
 
+// Whether a town has run out by the night of this day.
+spec fn has_run_out(game: Match, side: Side, day: Int) -> Bool {
+  any at, night in game.journey(side).days { at <= day and night.hay < 0 }
+}
+
 fn observations(game: Match, day: Size) -> List<Note> {
   claim every note in result { note.day == day and is_true(note, game) }
 
@@ -61,6 +71,7 @@ fn scene(game: Match, side: Side, day: Size) -> Scene {
   claim result.season == game.season and result.days == game.journey(side).days[..day + 1]
   claim result.rival_score == suppers_shared(game.journey(side.rival()).days, day + 1)
   claim result.rival_score_before == suppers_shared(game.journey(side.rival()).days, day)
+  claim result.rival_ran_out == has_run_out(game, side.rival(), day)
 
   rival = game.journey(side.rival())
   Scene {
@@ -68,6 +79,7 @@ fn scene(game: Match, side: Side, day: Size) -> Scene {
     days: game.journey(side).days[..day + 1],
     rival_score: rival.score_after(day + 1),
     rival_score_before: rival.score_after(day),
+    rival_ran_out: rival.days.first_items(day + 1).any(night => night.hay < 0),
   }
 }
 

@@ -41,6 +41,22 @@ test "a note about the lead gives both towns' real scores" {
   expect leads > 0
 }
 
+test "a town that passes the score of one that has run out isn't said to take the lead" {
+  var overtakes = 0
+  for seed in 0..40 {
+    game = contest.play(sample_season(u32(seed)), :missed, :middle)
+    (out, walking) = (game.journey(:blue), game.journey(:red))
+    if not out.ran_out() { continue }
+    for day in out.days.size - 1..walking.days.size {
+      expect not observations(game, day).any(note => note.sighting is :took_lead(_, _))
+      was_behind = walking.score_after(day) < out.score_after(day)
+      if was_behind and walking.score_after(day + 1) > out.score() { overtakes += 1 }
+    }
+  }
+
+  expect overtakes > 0
+}
+
 test "she falls for the town that's behind after three days, or for blue if they're level" {
   var leads = Set<Int>()
   for seed in 0..4 {

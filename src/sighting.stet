@@ -30,8 +30,13 @@ pub table Way | sign: Int {
 }
 
 // One town's days so far, ending with the day that's being described.
-pub data Scene { season: read Season, days: [Day], rival_score: Int, rival_score_before: Int }
-  where not days.is_empty()
+pub data Scene {
+  season: read Season,
+  days: [Day],
+  rival_score: Int,
+  rival_score_before: Int,
+  rival_ran_out: Bool = false,  // tonight or earlier
+} where not days.is_empty()
 
 // Every sighting that's true of the scene. There's always one, since the suppers can be counted.
 pub fn Scene.sightings(self) -> List<Sighting> {
@@ -109,6 +114,8 @@ pub fn Scene.happened(self, sighting: Sighting) -> Bool {
     :took_lead(score, rival_score) => score == @days.sum(day => day.suppers.size)
       and rival_score == @rival_score
       and score > rival_score
+      and today.hay >= 0
+      and not @rival_ran_out
       and earlier.sum(day => day.suppers.size) < @rival_score_before
     :ate_hay(bales, left) =>
       bales == journey.bales_needed(dusk, number) and left == today.hay and left >= 0

@@ -149,6 +149,7 @@ test "the town as a whole" {
   expect said([day_at(row), feast], "lead", rival: (1, 6)) == ["Into the lead, 7 suppers to 6."]
   expect said([day_at(row), feast], "lead", rival: (1, 7)) == []
   expect said([feast, feast], "lead", rival: (1, 6)) == []
+  expect said([day_at(row), Day { ..feast, hay: -1 }], "lead", rival: (1, 6)) == []
 }
 
 test "hay and its end" {
