@@ -12,6 +12,7 @@
   .trail { fill: none; stroke: #e07b00; stroke-width: 3.1; stroke-linecap: round; stroke-dasharray: 0 5.5; marker-end: url(#lantern) }
   .lane { fill: none; stroke: #9a6a2a; stroke-width: 1.6; stroke-linecap: round; stroke-dasharray: 0 5.5 }
   .label { font-size: 10.5px; text-anchor: middle; stroke: #faf5e6; stroke-width: 2.5; paint-order: stroke }
+  .stamp { text-anchor: middle; stroke: #faf5e6; stroke-width: 5; stroke-linejoin: round; paint-order: stroke }
 </style>
 
 <pattern id="graph" width="50" height="50" patternUnits="userSpaceOnUse">

@@ -34,6 +34,7 @@ pub fn draw(game: Match, side: Side) -> Html {
     {evening.street_plans(game.journey(side))}
     {Resident.all.map(who => house.draw(game, side, who))}
     {evening.lanterns(game.journey(side))}
+    {out_of_grazing(game, side)}
     </svg>
     {skies(game.journey(side), game.length())}
     <rect class="pencil" width="{width}" height="{height}" opacity=".6"/>
@@ -78,6 +79,29 @@ fn frame(spots: [Spot]) -> List<Int> {
   across = max(east - west, view_width)
   down = across * view_height / view_width
   [(west + east - across) / 2, view_middle - down / 2, across, down]
+}
+
+// Goes along the foot of the sheet, wherever that's furthest from the houses. It's the same size on
+// the page however much of the valley is in view.
+fn out_of_grazing(game: Match, side: Side) -> Html {
+  trip = game.journey(side)
+  if not trip.ran_out() { return "" }
+  night = trip.days.size - 1
+  [left, top, across, down] = days_frame(game, side, night) else panic("it's a viewBox")
+  y = top + down * 19 / 20
+  choices = List.filled_by(9, tenth => left + across * (tenth + 1) / 10)
+  x = choices.max_by(choice => clearance(trip.days[night].dusk(), choice, y))
+    else panic("there are nine choices")
+  words: Html = """
+    <text class="stamp" x="{x}" y="{y}" font-size="{19 * across / view_width}">out of grazing</text>
+    """
+  timeline.shown(lamps_lit(night), none, words, 400)
+}
+
+// The square of the distance to the nearest house.
+fn clearance(plan: town.StreetPlan, x: Int, y: Int) -> Int {
+  plan.spots.map(spot => (spot.x - x).pow(2) + (spot.y - y).pow(2)).min()
+    else panic("a town has houses")
 }
 
 fn frost(trip: Journey) -> Html {

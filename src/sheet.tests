@@ -97,6 +97,41 @@ test "each night, a sheet shows its own town, the frost, and the lights of that 
   }
 }
 
+test "from the night that a town runs out, and only then, its sheet says so, clear of the houses" (
+  seed: u32,
+  blue: Habit,
+  red: Habit,
+) {
+  game = contest.play(sample_season(seed), each(blue, Habit.stay), red)
+  picture = page_of(game)
+
+  // Each moment, and how many nights have come by then.
+  var moments: List<(Int?, Int)> = [(none, 12), (timeline.loop_ms - 1, 12)]
+  for day in 0..game.length() {
+    moments.extend([(dusk(day), day), (timeline.suppertime(day), day + 1)])
+  }
+
+  for (moment, nights) in moments {
+    marks = picture.at(moment)
+    for side in Side.all {
+      drawn = marks.filter(mark => mark.section == "{side}-sheet")
+      stamps = drawn.filter(mark => mark.text == "out of grazing")
+      expect stamps.size == game.journey(side).days.first_items(nights).count(day => day.hay < 0)
+      for stamp in stamps {
+        expect stamp.opacity == 100 and viewer.pencil(stamp.style.fill()) == side
+        size = stamp.number("font-size")
+        (half, tall) = (stamp.text_width(size) / 2.0, size.to_int() else panic("it's whole"))
+        [left, top, across, down] = sheet_of(marks, side).points else panic("it has a viewBox")
+        expect F64(left) < F64(stamp.x) - half and F64(stamp.x) + half < F64(left + across)
+        expect top < stamp.y - tall and stamp.y + tall / 2 < top + down
+        for house in drawn.filter(mark => mark.get("data-house") != "") {
+          expect F64(house.x - stamp.x).abs() > half + 35.0 or house.y + 35 < stamp.y - tall
+        }
+      }
+    }
+  }
+}
+
 test "a last night of rain is still rainy while it lingers, and in the still picture" {
   var season = sample_season(1)
   season.forecasts[11].weather = :rain
