@@ -6,8 +6,11 @@ import ./notebook { Note, Notebook }
 import ./timeline { shown, suppertime }
 import ./town { Friendship, Resident }
 
-const notes_top = 262
+const row_height = 21
 const notes_bottom = 846
+
+// The notes begin below the standings, which have a row for each habit.
+fn notes_top(habit_count: Int) -> Int { 115 + habit_count * row_height }
 
 // SVG doesn't wrap text. This leaves room for the widest of the page's fonts.
 const letters_per_line = 54
@@ -16,25 +19,26 @@ pub fn standings(rows: [Standing], game: Match) -> Html {
   var lines = List<Html>()
   for at, row in rows {
     side = Side.all.first_where(side => game.habit(side) == row.habit)
-    numbers = [row.won, row.drew, row.lost, row.suppers, row.points()].map(number => "{number}")
-    lines.push(table_row(at + 1, side?.name else "", row.habit.title(), numbers))
+    numbers = [row.won, row.drew, row.lost, row.ran_out, row.suppers, row.points()]
+    cells = numbers.map(number => "{number}")
+    lines.push(table_row(at + 1, side?.name else "", row.habit.title(), cells))
   }
 
   """
     <g id="standings" font-size="15">
     <text y="46" font-size="22">Standings</text>
-    {table_row(0, "faint", "", ["W", "D", "L", "suppers", "pts"])}
+    {table_row(0, "faint", "", ["W", "D", "L", "out", "suppers", "pts"])}
     <path class="pencil" d="M0 53q190 2 386-.5" opacity=".6"/>
     {lines}
     </g>
-    <text y="{notes_top - 26}" font-size="22">Observations</text>
-    <path class="pencil" d="M0 {notes_top - 19}q190-1.5 386 .5" opacity=".6"/>
+    <text y="{notes_top(rows.size) - 26}" font-size="22">Observations</text>
+    <path class="pencil" d="M0 {notes_top(rows.size) - 19}q190-1.5 386 .5" opacity=".6"/>
     """
 }
 
 fn table_row(row: Int, class: Str, title: Str, cells: [Text]) -> Html {
-  columns = [236, 260, 282, 350, 384]
-  y = if row == 0 { 46 } else { 52 + row * 21 }
+  columns = [232, 251, 269, 298, 358, 384]
+  y = if row == 0 { 46 } else { 52 + row * row_height }
   var texts: List<Html> = ["<text y=\"{y}\">{title}</text>"]
   for at, cell in cells {
     texts.push("<text x=\"{columns[at]}\" y=\"{y}\" text-anchor=\"end\">{cell}</text>")
@@ -43,10 +47,10 @@ fn table_row(row: Int, class: Str, title: Str, cells: [Text]) -> Html {
   "<g class=\"{class}\">{texts}</g>\n"
 }
 
-pub fn notes(book: Notebook) -> Html {
+pub fn notes(book: Notebook, habit_count: Int) -> Html {
   wrapped = book.notes.map(note => wrap(book.words(note)))
-  step = line_height(wrapped)
-  var entries = List<Html>(), y = notes_top + 4
+  step = line_height(wrapped, habit_count)
+  var entries = List<Html>(), y = notes_top(habit_count) + 4
   for at, note in book.notes {
     entries.push(shown(suppertime(note.day), none, entry(note, wrapped[at], y, step), 400))
     y += wrapped[at].size * step + step / 2
@@ -56,9 +60,9 @@ pub fn notes(book: Notebook) -> Html {
 }
 
 // Half a line is left after each note, and she writes closer when she has more to say.
-fn line_height(wrapped: [List<Text>]) -> Int {
+fn line_height(wrapped: [List<Text>], habit_count: Int) -> Int {
   half_lines = wrapped.sum(lines => 2 * lines.size + 1)
-  min(2 * (notes_bottom - notes_top) / half_lines, 19)
+  min(2 * (notes_bottom - notes_top(habit_count)) / half_lines, 19)
 }
 
 // A note is in its town's colour, and its arrow points up or down to that town's sheet.

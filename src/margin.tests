@@ -1,4 +1,5 @@
-import ./habit { Habit }
+import ./habit { Entrant, Habit, regulars }
+import ./page
 import ./samples { sample_season }
 import ./timeline { dawn }
 import ./viewer { Mark, Picture, page_of, pencil, sheet_of }
@@ -13,9 +14,12 @@ test "every note is written out whole, and they all fit in the margin" (
   expect wrapped.map(lines => lines.join(" ")) == book.notes.map(note => book.words(note))
   expect wrapped.all(lines => lines.all(line => line.size <= letters_per_line))
 
-  step = line_height(wrapped)
-  expect step >= 15
-  expect notes_top + wrapped.sum(lines => lines.size * step + step / 2) <= notes_bottom
+  for habit_count in 7..=10 {
+    step = line_height(wrapped, habit_count)
+    expect step >= 15
+    expect notes_top(habit_count) + wrapped.sum(lines => lines.size * step + step / 2)
+      <= notes_bottom
+  }
 }
 
 test "the key shows each friendship" {
@@ -49,7 +53,7 @@ fn entries(marks: [Mark]) -> List<List<Mark>> {
   var found = List<List<Mark>>()
   for mark in marks {
     is_in_margin = mark.section == "" and mark.x >= 1000
-    if not (is_in_margin and notes_top - 10 < mark.y <= notes_bottom) { continue }
+    if not (is_in_margin and notes_top(7) - 10 < mark.y <= notes_bottom) { continue }
     if mark.tag.name == "use" { found.push([]) }
     found[found.size - 1].push(mark)
   }
@@ -108,17 +112,30 @@ test "each number of the standings is under its own heading, and the two sides a
   cells = picture.at(none)
     .filter(mark => mark.section == "standings" and mark.text != "")
     .sorted_by(cell => (cell.y, cell.x))
-  lines = cells.chunks(6)
+  lines = cells.chunks(7)
   expect lines.map(line => line.map(cell => cell.text).join("|")) == [
-    "Standings|W|D|L|suppers|pts",
-    "Make for the middle|3|1|2|400|7",
-    "Follow the smell of bread|2|0|4|300|4",
-    "Stay where it's nice|0|0|6|78|0",
+    "Standings|W|D|L|out|suppers|pts",
+    "Make for the middle|3|1|2|0|400|7",
+    "Follow the smell of bread|2|0|4|1|300|4",
+    "Stay where it's nice|0|0|6|5|78|0",
   ]
 
   colours: List<Side?> = [none, :red, none, :blue]
   for at, line in lines.list() {
-    expect line.map(cell => cell.x) == cells[..6].map(heading => heading.x)
+    expect line.map(cell => cell.x) == cells[..7].map(heading => heading.x)
     expect line.all(cell => cell.y == line[0].y and cell.colour == colours[at])
   }
+}
+
+test "the standings show every habit, and the notes and the key go below them, in turn" {
+  entrants = ["One", "Two", "Three"].map(name => Habit.entered(Entrant { name, rules: [] }))
+  habits = regulars[..] + entrants[..each(0..=3)]
+  game = contest.play(sample_season(1), :slowest, :middle)
+  rows = league.standings(habits, [game])
+  marks = Picture(page.draw(game, notebook.write(game), rows, 0)).at(none)
+  lines = marks.filter(mark => mark.tag.name == "text" and mark.x == 1028 and mark.text != "")
+  expect lines[..habits.size + 2].map(line => line.text)
+    == ["Standings"] + rows.map(row => row.habit.title()) + ["Observations"]
+  expect lines[lines.size - 1].text == "Who hopes to see whom"
+  for at in 1..lines.size { expect lines[at].y - lines[at - 1].y >= 16 }
 }

@@ -32,7 +32,7 @@ pub fn draw(game: Match, book: Notebook, standings: [Standing], seed: u64) -> Te
     <g transform="translate({left} 978)">{scoreboard.verdict(game, book)}</g>
     <path d="M1000 0v{height}M1003 0v{height}" stroke="#d99a90" stroke-width=".8"/>
     <g transform="translate(1028 0)">
-    {margin.standings(standings, game)}{margin.notes(book)}{margin.friendships(game.season.friendships)}
+    {margin.standings(standings, game)}{margin.notes(book, standings.size)}{margin.friendships(game.season.friendships)}
     </g>
     </svg>
     """

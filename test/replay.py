@@ -200,7 +200,7 @@ def check_standings(results, printed, page):
 
     assert lines == rows("won drew lost out suppers points")
     drawn = page.find(".//*[@id='standings']").findall(SVG + "g")[1:]
-    assert [[cell.text for cell in row] for row in drawn] == rows("won drew lost suppers points")
+    assert [[cell.text for cell in row] for row in drawn] == rows("won drew lost out suppers points")
 
 
 def heading(page, side):
