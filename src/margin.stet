@@ -2,6 +2,7 @@
 import markup
 import ./contest { Match, Side }
 import ./league { Standing }
+import ./lettering { Line }
 import ./notebook { Note, Notebook }
 import ./timeline { shown, suppertime }
 import ./town { Friendship, Resident }
@@ -39,7 +40,7 @@ pub fn standings(rows: [Standing], game: Match) -> Html {
 fn table_row(row: Int, class: Str, title: Str, cells: [Text]) -> Html {
   columns = [232, 251, 269, 298, 358, 384]
   y = if row == 0 { 46 } else { 52 + row * row_height }
-  var texts: List<Html> = ["<text y=\"{y}\">{title}</text>"]
+  var texts: List<Html> = [Line { words: title, y, size: 15, room: 214 }.draw()]
   for at, cell in cells {
     texts.push("<text x=\"{columns[at]}\" y=\"{y}\" text-anchor=\"end\">{cell}</text>")
   }

@@ -3,6 +3,7 @@
 import markup
 import ./contest { Match, Side }
 import ./journey { hay_store }
+import ./lettering { Line }
 import ./notebook { Fondness, Notebook, days_per_stage }
 import ./season { day_count }
 import ./sheet
@@ -10,10 +11,11 @@ import ./timeline { Track, dawn, hour_start, shown, suppertime }
 
 // Goes along the top edge of the side's sheet.
 pub fn heading(game: Match, side: Side, book: Notebook) -> Html {
+  name = Line { words: game.habit(side).title(), y: -12, size: 22, room: 312 }
   doodles: Html = if side == book.favourite { endearments(game) } else { "" }
   """
     <g class="{side}">
-    <text y="-12" font-size="22">{game.habit(side).title()}</text>
+    {name.draw()}
     {doodles}{hay(game, side)}{suppers(game, side)}
     </g>
     """
@@ -118,8 +120,8 @@ fn nights_score(game: Match, day: Int, x: Int) -> Html {
 }
 
 pub fn verdict(game: Match, book: Notebook) -> Html {
-  text: Html = """
-    <text id="verdict" font-size="17">{game.verdict()} <tspan class="{book.favourite}">{book.last_word(game)}</tspan></text>
-    """
+  (result, remark) = (game.verdict(), book.last_word(game))
+  line = Line { words: "{result} {remark}", y: 0, size: 17, room: sheet.width }
+  text = line.draw_as("{result} <tspan class=\"{book.favourite}\">{remark}</tspan>", id: "verdict")
   shown(suppertime(game.length() - 1) + 1200, none, text, 600)
 }

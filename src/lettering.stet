@@ -1,0 +1,38 @@
+// Fits a line that has a habit's name in it to its place on the page. SVG can't measure text, so
+// its width is estimated.
+import markup
+import unicode
+
+// A line of text that begins at x = 0, and is written smaller if it would go past `room`.
+pub data Line { words: Text, y: Int, size: Int, room: Int }
+
+pub fn Line.draw(self) -> Html { @draw_as("{@words}") }
+
+// `content` has the same words, but may put some in another colour.
+pub fn Line.draw_as(self, content: Html, id: Str? = none) -> Html {
+  // Marks on their own have no width, but something is drawn for them.
+  ems = F64(max(@words.char_list().sum(char => width_of(char)), 100)) / 100.0
+  size = min(F64(@size), (10.0 * F64(@room) / ems).floor() / 10.0)
+
+  // Any font might supply an unfamiliar character, so then the viewer is told the line's width.
+  is_familiar = @words.chars.all(char => char is ' '..='~' | '“' | '”')
+  length: Text? = if is_familiar { none } else { "{(ems * size).floor()}" }
+  """
+    <text id="{id}" y="{@y}" font-size="{size}" textLength="{length}" lengthAdjust="spacingAndGlyphs" xml:space="preserve">{content}</text>
+    """
+}
+
+// In hundredths of the font's size. For ASCII, it's enough for the widest of the page's fonts.
+fn width_of(char: Char) -> Int {
+  match char {
+    ' ' | '\'' | '.' | ',' | 'i' | 'j' | 'l' => 30
+    'f' | 't' => 35
+    'c' | 'e' | 'r' | 's' | 'z' | 'I' | '!' | '(' | ')' | '-' | ':' | '“' | '”' => 48
+    'm' | 'w' => 88
+    'a'..='z' => 59
+    'D' | 'G' | 'H' | 'N' | 'O' | 'Q' | 'U' | '&' => 82
+    'M' | 'W' | '@' | '%' => 100
+    '!'..='~' => 71
+    else => 52 * unicode.char_width(char)
+  }
+}
