@@ -32,6 +32,10 @@ pub fn Match.journey(self, side: Side) -> read Journey {
 
 pub fn Match.habit(self, side: Side) -> Habit { @journey(side).habit }
 
+pub fn Match.features(self, habits: [Habit]) -> Bool {
+  habits.all(habit => @blue.habit == habit or @red.habit == habit)
+}
+
 // The number of days until both towns had finished or run out.
 pub fn Match.length(self) -> Size { max(@blue.days.size, @red.days.size) }
 

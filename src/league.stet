@@ -79,25 +79,42 @@ spec fn meetings(matches: [Match], blue: Habit, red: Habit) -> Int {
   matches.count(game => game.habit(:blue) == blue and game.habit(:red) == red)
 }
 
-// Of matches that end equally close, this picks the one that was closest along the way.
-pub fn closest(matches: [Match]) -> read Match {
-  require not matches.is_empty()
-  claim matches.has(result)
-  claim every other in matches { result.gap() <= other.gap() }
-
-  // No match that both towns finished is passed over for a forfeit, or for a wider margin.
+// The closest of the matches in which every watched habit played. Of those that end equally close,
+// this picks the one that was closest along the way.
+pub fn closest(matches: [Match], watched: [Habit] = []) -> read Match {
+  from matches
+  require matches.any(game => game.features(watched))
+  claim matches.has(result) and all_played(watched, result)
   claim every other in matches {
-    if both_finished(other) { both_finished(result) and margin(result) <= margin(other) }
-  }
-
-  // Of those that end as close, none was closer night by night.
-  claim every other in matches {
-    if both_finished(other) and margin(other) == margin(result) {
-      gaps_until(result, day_count) <= gaps_until(other, day_count)
+    if all_played(watched, other) {
+      result.gap() <= other.gap() and towns_out(result) <= towns_out(other)
     }
   }
 
-  matches.min_by(game => (game.gap(), game.running_gap())) else panic("there's at least one match")
+  // No match that both towns finished is passed over for a forfeit.
+  claim every other in matches {
+    if all_played(watched, other) and both_finished(other) { both_finished(result) }
+  }
+
+  // Of those in which as few towns ran out, none has a smaller margin, and none that ends as close
+  // was closer night by night.
+  claim every other in matches {
+    if all_played(watched, other) and towns_out(other) == towns_out(result) {
+      (margin(result), gaps_until(result, day_count))
+        <= (margin(other), gaps_until(other, day_count))
+    }
+  }
+
+  matches.min_by(game => (not game.features(watched), game.gap(), game.running_gap()))
+    else panic("there's at least one match")
+}
+
+spec fn all_played(habits: [Habit], game: Match) -> Bool {
+  every habit in habits { game.habit(:blue) == habit or game.habit(:red) == habit }
+}
+
+spec fn towns_out(game: Match) -> Int {
+  Int(game.journey(:blue).ran_out()) + Int(game.journey(:red).ran_out())
 }
 
 spec fn both_finished(game: Match) -> Bool {

@@ -80,3 +80,23 @@ test "habits that are level on points and suppers stay in the order that they en
   habits = regulars[..] + entrants
   expect standings(habits, []).map(row => row.habit) == habits
 }
+
+test "a watched habit's closest match is one of its own, with as few towns run out as can be" {
+  matches = League(u64(each(0..4))).matches
+  for one in regulars {
+    for other in regulars {
+      theirs = matches.filter(game => {
+        [one, other].all(habit => Side.all.any(side => game.habit(side) == habit))
+      })
+
+      best = theirs.min_by(game => {
+        (blue, red) = (game.journey(:blue), game.journey(:red))
+        nightly = List.filled_by(12, day => blue.score_after(day + 1) - red.score_after(day + 1))
+        out = [blue, red].count(trip => trip.ran_out())
+        (out, nightly[11].abs(), nightly.sum(gap => gap.abs()))
+      })
+
+      expect closest(matches, if one == other { [one] } else { [one, other] }) == best
+    }
+  }
+}

@@ -1,31 +1,46 @@
 import cli
 import io
+import system
 import ./league { League }
 import ./notebook
 import ./page
 import ./report
+import ./watch
 
 // Plays every pairing of herding habits, prints the standings, and draws the closest match.
 data Options {
   seed: u64 = 104,  // chooses the friendships, the ground and the weather
   out: cli.File?,   // where to save the picture (default: supper.svg)
-}
+  // replay a match of the habit whose name has TEXT in it (once or twice)
+  watch: List<cli.AnyText>,
+} where watch.size <= 2, "--watch can only be given twice"
 
-Options is cli.Cli { seed as "-s --seed", out as "-o --out" }
+Options is cli.Cli {
+  seed as "-s --seed", out as "-o --out", watch as "--watch TEXT"
+}
 
 fn main() -> u8 {
   options = cli.read<Options>("supper") catch e { return cli.report(e) }
   played = League(options.seed)
+  watched = watch.watched(played.habits, options.watch.map(text => text.text())) catch refusal {
+    return io.report(2, "supper: --watch: {system.unquoted_line(refusal.reason)}")
+  }
+
+  is_chosen = not watched.is_empty()
   matches = played.matches
   standings = league.standings(played.habits, matches)
-  closest = league.closest(matches)
+  closest = league.closest(matches, watched)
   book = notebook.write(closest)
 
   path: Path = if options.out is some(file) { file.path() } else { "supper.svg" }
-  picture = page.draw(closest, book, standings, options.seed)
+  picture = page.draw(closest, book, standings, options.seed, is_chosen)
   io.save(path, picture) catch e { return io.report(1, "supper: {e}") }
 
-  sections = [report.results(matches), report.standings(standings), report.closest(closest, book)]
+  sections = [
+    report.results(matches),
+    report.standings(standings),
+    report.closest(closest, book, is_chosen),
+  ]
   Console.print(sections.join("\n"))
   Console.print("The replay is in {options.out?.text() else "supper.svg"}.")
   0

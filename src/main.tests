@@ -1,5 +1,5 @@
 // These tests run the real main on a simulated machine.
-import server/scenarios { CommandResult, read_file, run_command }
+import server/scenarios { CommandResult, read_file, run_command, write_file }
 import ./timeline { dawn }
 import ./viewer { Picture, sheet_of }
 
@@ -123,4 +123,28 @@ test "when seed 26's red bakery halts on day ten, the valley's end is in view" w
     [left, _, across, _] = sheet_of(marks, :red).points else panic("it has a viewBox")
     expect marks.any(mark => mark.text == "valley's end" and 2000 < mark.x < left + across)
   })
+}
+
+test "watching two habits replays their match, and changes no result" with scenarios {
+  expect_printed("--watch neighbour --watch Slowest", "watch-two.txt")
+}
+
+test "the caption says whether the match is the closest, or was chosen" with scenarios {
+  (args, caption) = each(("", "The closest match"), ("--watch nice", "A chosen match"))
+  with_tool(() => {
+    texts = saved_picture(args).at(none).filter(mark => mark.text.contains("match of"))
+    expect texts.map(mark => mark.text) == ["{caption} of season 104."]
+  })
+}
+
+fn expect_refused(args: Str, exit_code: u8, reason: Str) {
+  write_file("supper.svg", "the old picture")
+  run = run_command(args)
+  expect run.exit_code == exit_code and run.stdout == "" and run.stderr.contains(reason)
+  expect read_file("supper.svg") == "the old picture"
+}
+
+test "a third --watch is refused, and so is one that doesn't pick a new habit" with scenarios {
+  args = each("follow", "toast", "make --watch middle", "nice --watch lunch --watch bread")
+  with_tool(() => expect_refused("--watch {args}", 2, "--watch"))
 }

@@ -13,7 +13,14 @@ const height = 1000
 const left = 36
 const art: Html = embed "art.svg"
 
-pub fn draw(game: Match, book: Notebook, standings: [Standing], seed: u64) -> Text {
+pub fn draw(
+  game: Match,
+  book: Notebook,
+  standings: [Standing],
+  seed: u64,
+  is_chosen: Bool = false,
+) -> Text {
+  caption = if is_chosen { "A chosen match" } else { "The closest match" }
   page: Html = """
     <svg xmlns="http://www.w3.org/2000/svg" viewBox="0 0 {width} {height}" color="#47423a">
     <title>Supper Among the Tortoises</title>
@@ -24,7 +31,7 @@ pub fn draw(game: Match, book: Notebook, standings: [Standing], seed: u64) -> Te
     </defs>
     <rect width="{width}" height="{height}" fill="#faf5e6"/>
     <text x="{left}" y="54" font-size="34">Supper Among the Tortoises</text>
-    <text class="faint" x="{left + sheet.width}" y="36" font-size="14" text-anchor="end">The closest match of season {seed}.</text>
+    <text class="faint" x="{left + sheet.width}" y="36" font-size="14" text-anchor="end">{caption} of season {seed}.</text>
     <text class="faint" x="{left + sheet.width}" y="54" font-size="14" text-anchor="end">One town, copied twice. Each lantern trail is a supper shared.</text>
     <g transform="translate({left} 108)">{scoreboard.heading(game, :blue, book)}{sheet.draw(game, :blue)}</g>
     <g transform="translate({left} 504)">{scoreboard.calendar(game)}</g>

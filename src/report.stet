@@ -31,9 +31,10 @@ pub fn standings(rows: [Standing]) -> Text {
   unicode.format_table(cells, [Align.left, :right, :right, :right, :right, :right, :right])
 }
 
-pub fn closest(game: Match, book: Notebook) -> Text {
+pub fn closest(game: Match, book: Notebook, is_chosen: Bool = false) -> Text {
+  kind = if is_chosen { "chosen" } else { "closest" }
   rows: List<List<Text>> = book.notes.map(note => ["  {note.side}", book.words(note)])
-  "The closest match: “{game.habit(:blue).title()}” (blue) v “{game.habit(:red).title()}” (red)\n"
+  "The {kind} match: “{game.habit(:blue).title()}” (blue) v “{game.habit(:red).title()}” (red)\n"
     + unicode.format_table(rows, [])
     + "{game.verdict()} {book.last_word(game)}\n"
 }
