@@ -1,6 +1,7 @@
 import cli
 import io
 import system
+import ./entry
 import ./league { League }
 import ./notebook
 import ./page
@@ -9,21 +10,33 @@ import ./watch
 
 // Plays every pairing of herding habits, prints the standings, and draws the closest match.
 data Options {
-  seed: u64 = 104,  // chooses the friendships, the ground and the weather
-  out: cli.File?,   // where to save the picture (default: supper.svg)
-  // replay a match of the habit whose name has TEXT in it (once or twice)
-  watch: List<cli.AnyText>,
-} where watch.size <= 2, "--watch can only be given twice"
+  seed: u64 = 104,           // chooses the friendships, the ground and the weather
+  out: cli.File?,            // where to save the picture (default: supper.svg)
+  habit: List<cli.File>,     // enters a habit of your own (up to three times)
+  watch: List<cli.AnyText>,  // replays a match of the habit with TEXT in its name (once or twice)
+}
+  where habit.size <= 3, "--habit can only be given three times",
+    watch.size <= 2, "--watch can only be given twice"
 
 Options is cli.Cli {
-  seed as "-s --seed", out as "-o --out", watch as "--watch TEXT"
+  seed as "-s --seed", out as "-o --out", habit as "--habit FILE", watch as "--watch TEXT"
 }
 
 fn main() -> u8 {
   options = cli.read<Options>("supper") catch e { return cli.report(e) }
-  played = League(options.seed)
+  var played = League(options.seed)
+  for file in options.habit {
+    text = io.read_text(file.path()) catch e { return io.report(1, "supper: {e}") }
+    entrant = entry.read(text, played.habits) catch mistake {
+      line = if mistake.line is some(number) { ":{number}" } else { "" }
+      return refuse("{file.text()}{line}: {mistake.reason}")
+    }
+
+    played.enter(:entered(entrant))
+  }
+
   watched = watch.watched(played.habits, options.watch.map(text => text.text())) catch refusal {
-    return io.report(2, "supper: --watch: {system.unquoted_line(refusal.reason)}")
+    return refuse("--watch: {refusal.reason}")
   }
 
   is_chosen = not watched.is_empty()
@@ -45,3 +58,5 @@ fn main() -> u8 {
   Console.print("The replay is in {options.out?.text() else "supper.svg"}.")
   0
 }
+
+fn refuse(reason: Str) -> u8 { io.report(2, "supper: {system.unquoted_line(reason)}") }

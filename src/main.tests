@@ -18,9 +18,43 @@ test "it prints every match, the standings and the closest" with scenarios {
 // All that some seasons print.
 const printed = embed "printed/"
 
+const sociable = "Sociable, within reason\nif frost within 100: march\nfollow missed\n"
+
+const tea = """
+  # Uses most of the form.
+
+    Tea & <toast>{"  "}
+  if widower and not cold: march
+  if rain and not frost within 150: rest
+     # The post office is always rushing off.
+  if post office and neighbour behind 60: wait for neighbour
+  if not morning and not frost within 120 and hindmost behind 170: wait for hindmost
+  if fog: gather
+  if warm: follow post office
+  if fine and morning: follow friend
+  follow missed
+  gather
+  """
+
+fn write_habits() {
+  write_file("sociable.txt", sociable)
+  write_file("bread.txt", "Bread\nfollow bakery\n")
+  write_file("mine/tea.txt", tea)
+  write_file("plain.txt", "Just keep on walking, my dear\n")
+  write_file("sit.txt", "Sit tight\nrest\n")
+  write_file(
+    "typo.txt",
+    "Nearly right\n\n# The next line has a slip.\nif fog: follow baker\ngather\n",
+  )
+  write_file("again.txt", "# A second try.\nSOCIABLE, within reason\ngather\n")
+  write_file("no name.txt", "# To do.\n")
+  write_file("latin.txt", [u8(0xe9)])
+}
+
 fn expect_printed(args: Str, file: Str) {
   (_, bytes) = printed.first_where(((name, _)) => name == file) else panic("it's in printed/")
   with_tool(() => {
+    write_habits()
     expect run_command(args) == CommandResult { exit_code: 0, stdout: bytes.utf8_lossy() }
   })
 }
@@ -138,6 +172,7 @@ test "the caption says whether the match is the closest, or was chosen" with sce
 }
 
 fn expect_refused(args: Str, exit_code: u8, reason: Str) {
+  write_habits()
   write_file("supper.svg", "the old picture")
   run = run_command(args)
   expect run.exit_code == exit_code and run.stdout == "" and run.stderr.contains(reason)
@@ -147,4 +182,30 @@ fn expect_refused(args: Str, exit_code: u8, reason: Str) {
 test "a third --watch is refused, and so is one that doesn't pick a new habit" with scenarios {
   args = each("follow", "toast", "make --watch middle", "nice --watch lunch --watch bread")
   with_tool(() => expect_refused("--watch {args}", 2, "--watch"))
+}
+
+test "entrants play after the regulars, and the last is watched unless others are" with scenarios {
+  three = "--habit bread.txt --habit mine/tea.txt --habit plain.txt"
+  (args, file) = each(
+    ("--habit sociable.txt", "sociable.txt"),
+    ("--seed 7 --habit sit.txt", "sit-tight.txt"),
+    ("-s 20 {three} --watch 'TEA &' --watch bread -o ten.svg", "ten-habits.txt"),
+  )
+
+  expect_printed(args, file)
+}
+
+test "a habit that can't be entered is refused, with where and why" with scenarios {
+  (args, exit_code, reason) = each(
+    ("typo.txt", u8(2), "supper: typo.txt:4: expected hindmost, neighbour, missed, friend or a"),
+    ("sociable.txt --habit again.txt", 2, "again.txt:2: there's already a habit called “Sociable"),
+    ("sit.txt --habit sit.txt", 2, "sit.txt:1: there's already"),
+    ("'no name.txt'", 2, "no name.txt: the habit has no name"),
+    ("lost.txt", 1, "lost.txt"),
+    ("mine", 1, "mine"),
+    ("latin.txt", 1, "latin.txt"),
+    ("sit.txt --habit bread.txt --habit plain.txt --habit sociable.txt", 2, "--habit"),
+  )
+
+  with_tool(() => expect_refused("--habit {args}", exit_code, reason))
 }
