@@ -19,6 +19,14 @@ pub type Match { pub readonly season: Season, blue: Journey, red: Journey }
     if @habit(side) == :stay { @journey(side).ran_out() }
   }
 
+  claim every side: Side { @journey(side).ran_out() or reached_pasture(@journey(side)) }
+
+// Whether a house slept in the pasture on the twelfth night. They all set out far to the west of
+// it.
+spec fn reached_pasture(trip: Journey) -> Bool {
+  trip.days.size == 12 and trip.days[11].dusk().spots.any(spot => spot.x >= 1300)
+}
+
 pub fn play(take season: Season, blue: Habit, red: Habit) -> Match {
   claim result.habit(:blue) == blue and result.habit(:red) == red
   claim result.season == old season
@@ -50,8 +58,9 @@ pub fn Match.outcome(self, side: Side) -> Outcome {
   claim (result == :drew)
     == (not mine.ran_out() and not theirs.ran_out() and mine.score() == theirs.score())
 
-  // Standing still never earns anything.
+  // Standing still never earns anything, and nor does any habit that stops short of the pasture.
   claim if @habit(side) == :stay { result == :lost }
+  claim if result != :lost { reached_pasture(mine) }
 
   if @journey(side).ran_out() { return :lost }
   if @journey(side.rival()).ran_out() { return :won }

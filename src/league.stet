@@ -68,7 +68,18 @@ pub fn League.enter(edit self, newcomer: Habit) {
     game.habit(:blue) == rival and game.habit(:red) == newcomer
   }
 
-  for rival in @habits {
+  for played, rival in @habits {
+    invariant every one: Habit, other: Habit {
+      meetings(@matches, one, other)
+        == meetings(old @matches, one, other)
+          + Int(other == newcomer and @habits[..played].has(one))
+    }
+
+    // No habit is listed twice, so the newcomer hasn't met this one yet.
+    prove not @habits[..played].has(rival) by {
+      prove @habits[..played + 1].count(it => it == rival) <= 1
+    }
+
     @matches.push(contest.play(Season(edit @rng, @friendships), rival, newcomer))
   }
 

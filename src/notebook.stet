@@ -23,9 +23,7 @@ pub fn write(game: Match) -> Notebook {
   claim every day, note in result.notes { note.day == day and is_true(note, game) }
 
   // Once either town has run out, there's no lead to take.
-  claim every note in result.notes, side: Side {
-    if note.sighting is :took_lead(_, _) { not has_run_out(game, side, note.day) }
-  }
+  claim every note in result.notes { not is_hollow_lead(note, game) }
 
   // She falls for the town that's behind after three days, or for blue if they're level.
   claim (result.favourite == :red)
@@ -34,6 +32,9 @@ pub fn write(game: Match) -> Notebook {
   favourite = underdog(game)
   var notes = List<Note>()
   for day in 0..game.length() {
+    invariant notes.size == day
+    invariant every at, note in notes { note.day == at and is_true(note, game) }
+
     choices = observations(game, day)
     best = choices.max_by(note => appeal(note, favourite, notes))
       else panic("one town is still walking, and its suppers can be counted")
@@ -49,13 +50,20 @@ pub spec fn is_true(note: Note, game: Match) -> Bool {
     and truth.is_fact(note.sighting, scene(game, note.side, note.day))
 }
 
+spec fn is_hollow_lead(note: Note, game: Match) -> Bool {
+  note.sighting is :took_lead(_, _)
+    and (has_run_out(game, note.side, note.day) or has_run_out(game, note.side.rival(), note.day))
+}
+
 // Whether a town has run out by the night of this day.
 spec fn has_run_out(game: Match, side: Side, day: Int) -> Bool {
-  any at, night in game.journey(side).days { at <= day and night.hay < 0 }
+  days = game.journey(side).days
+  days[..(day + 1).clamp(0, days.size)].any(night => night.hay < 0)
 }
 
 fn observations(game: Match, day: Size) -> List<Note> {
   claim every note in result { note.day == day and is_true(note, game) }
+  claim every note in result { not is_hollow_lead(note, game) }
 
   var notes = List<Note>()
   for side in Side.all {

@@ -114,7 +114,7 @@ pub fn Scene.happened(self, sighting: Sighting) -> Bool {
     :took_lead(score, rival_score) => score == @days.sum(day => day.suppers.size)
       and rival_score == @rival_score
       and score > rival_score
-      and today.hay >= 0
+      and @days.all(day => day.hay >= 0)
       and not @rival_ran_out
       and earlier.sum(day => day.suppers.size) < @rival_score_before
     :ate_hay(bales, left) =>
