@@ -12,8 +12,8 @@ import ./watch
 data Options {
   seed: u64 = 104,           // chooses the friendships, the ground and the weather
   out: cli.File?,            // where to save the picture (default: supper.svg)
-  habit: List<cli.File>,     // enters a habit of your own (up to three times)
-  watch: List<cli.AnyText>,  // replays a match of the habit with TEXT in its name (once or twice)
+  habit: List<cli.File>,     // enters a habit of your own, up to three in all
+  watch: List<cli.AnyText>,  // replays a match of the habit with TEXT in its name, or of two
 }
   where habit.size <= 3, "--habit can only be given three times",
     watch.size <= 2, "--watch can only be given twice"
