@@ -60,7 +60,8 @@
   the lead". A house that's told to `wait for` another has waited for it, even if the other is ahead.
 - From the night that a town runs out, its sheet says "out of grazing".
 - The margin's standings show every habit, with the times that it ran out under "out". A name that's
-  too wide for its place on the page is written smaller.
+  too wide for its place on the page is written smaller, and a pile of more than two accents on one
+  letter is cut off at the edge of its line.
 - The last night lingers just as it was, with its lanterns and any rain, fog or snow.
 - The picture is only for a file, and the results always go to standard output.
 - The picture replaces any file of its name. If it can't be saved, the command prints only the

@@ -17,8 +17,22 @@ pub fn Line.draw_as(self, content: Html, id: Str? = none) -> Html {
   // Any font might supply an unfamiliar character, so then the viewer is told the line's width.
   is_familiar = @words.chars.all(char => char is ' '..='~' | '“' | '”')
   length: Text? = if is_familiar { none } else { "{(ems * size).floor()}" }
-  """
+  text: Html = """
     <text id="{id}" y="{@y}" font-size="{size}" textLength="{length}" lengthAdjust="spacingAndGlyphs" xml:space="preserve">{content}</text>
+    """
+  if has_pile_of_accents(@words) { @trimmed(text) } else { text }
+}
+
+// Accents can be piled on a letter to any height.
+fn has_pile_of_accents(words: Str) -> Bool {
+  words.char_list().split_where(char => unicode.char_width(char) > 0).any(run => run.size > 2)
+}
+
+// An inner <svg> shows nothing outside its own box.
+fn Line.trimmed(self, text: Html) -> Html {
+  (top, width, height) = (@y - @size, @room + 8, @size * 4 / 3)
+  """
+    <svg x="-4" y="{top}" width="{width}" height="{height}" viewBox="-4 {top} {width} {height}">{text}</svg>
     """
 }
 

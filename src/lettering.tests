@@ -62,6 +62,15 @@ test "and one that looks like markup, or has a run of spaces" {
   expect_to_fit(:entered(Entrant { name, rules: [] }))
 }
 
+test "a pile of accents is cut off before the next row, but a letter with two isn't" {
+  line = Line { words: "Z" + "\u{301}\u{316}".repeat(14), y: 73, size: 15, room: 200 }
+  picture = Picture(line.draw().text())
+  [window, text] = picture.at(none) else panic("the text is inside a window")
+  expect (text.text, text.x, text.y) == (line.words, 0, 73) and window.points == [-4, 58, 208, 20]
+  expect ["x", "y", "width", "height"].map(name => window.number(name)) == [-4.0, 58.0, 208.0, 20.0]
+  expect not has_pile_of_accents("Vie\u{323}\u{302}t cafe\u{301}")
+}
+
 test "the regular habits' names fit at full size" {
   habit = each(regulars)
   game = contest.play(sample_season(1), habit, habit)

@@ -42,8 +42,12 @@ test "the replay ends on the last night just as it was, with only the verdict ad
   for at, mark in ending { expect mark == night[at] }
 }
 
-// Anything but the verdict. A group, such as the one that fades it in, draws nothing of its own.
-fn is_scenery(mark: Mark) -> Bool { mark.section != "verdict" and mark.tag.name != "g" }
+// Anything but the verdict. The group that fades it in, and any window that trims it, draw nothing
+// of their own.
+fn is_scenery(mark: Mark) -> Bool {
+  is_window = mark.tag.name == "svg" and mark.section == ""
+  mark.section != "verdict" and mark.tag.name != "g" and not is_window
+}
 
 test "every shape and paint that the page names is there, once" (seed: u32) {
   picture = page_of(contest.play(sample_season(seed), :slowest, :middle))

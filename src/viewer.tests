@@ -141,15 +141,16 @@ pub fn Picture.at(self, ms: Int?) -> List<Mark> {
   marks.filter(mark => mark.opacity > 0)
 }
 
+// Where the elements inside this one are measured from. A sheet begins again, in paces.
+fn Mark.origin(self) -> (Int, Int) {
+  if @tag.name != "svg" { return (@x, @y) }
+  if @get("id") == "" and @points is [left, top, _, _] { (@x - left, @y - top) } else { (0, 0) }
+}
+
 fn Element.mark(self, around: Mark?, ms: Int?) -> Mark {
   from self
 
-  (left, top) = if around is some(outer) and outer.tag.name != "svg" {
-    (outer.x, outer.y)
-  } else {
-    (0, 0)
-  }
-
+  (left, top) = if around is some(outer) { outer.origin() } else { (0, 0) }
   shift = @numbers("transform", ms)
   scale = around?.scale else 1.0
   zoom = (@tag.get("transform") else "").cut_text("scale(").1 else "1"
