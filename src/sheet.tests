@@ -161,7 +161,8 @@ fn expect_end_in_view(marks: [Mark], view: [Int]) {
   expect left < wall.x and F64(wall.x) + wall.number("width") < east
   expect wall.y <= top and F64(top + down) <= F64(wall.y) + wall.number("height")
 
-  [label] = marks.filter(mark => mark.text == "valley's end") else panic("there's one label")
+  [label] = marks.filter(mark => mark.section == "valley-end" and mark.text == "valley's end")
+    else panic("there's one label")
   size = label.number("font-size")
   expect label.opacity == 100 and label.style.fill() is not none and label.get("text-anchor") == ""
   expect F64(wall.x) + wall.number("width") < F64(label.x)

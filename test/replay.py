@@ -4,10 +4,12 @@
 The houses' animation says where everyone stopped. From that, this works out who should have had
 supper, and compares the lantern trails, the scores, the verdict and the notes. It also adds up the
 league again from the printed results, and checks that the picture and the print agree.
+Some seasons have three entrants with rules made up at random, and watch habits picked at random.
 """
 import collections
 import math
 import os
+import random
 import re
 import statistics
 import subprocess
@@ -19,6 +21,7 @@ SLIPPERS = dict(bakery=120, widower=95, library=105, post=140, twins=125, lighth
 SLIPPERS_PERCENT = dict(fine=100, warm=100, cold=100, fog=90, rain=80)
 NUMBERS = "no one two three four five six seven eight nine ten eleven twelve".split()
 DAYS, HOURS, PASTURE, HAY = 12, 8, 1300, 6
+ENTRANTS = ["W" * 29, "Tea & <toast>", "-亀 🐢 \"é\""]
 
 
 def time_of(day, hour):
@@ -52,17 +55,21 @@ def read_patches(page):
 
 
 class Town:
-    def __init__(self, sheet, friendships, weather, patches):
+    def __init__(self, sheet, friendships, weather, patches, is_entrant):
+        self.is_entrant = is_entrant
         self.weather = weather
         self.patches = patches
         self.houses = {house.get("data-house"): house for house in having(sheet, "data-house")}
         self.frost = having(sheet, "data-frost")[0][0]
+        nights = having(sheet, "data-night")
+        self.days = len(nights)
         self.suppers = [
             {pair for pair in friendships if self.gap(pair, day) <= reach(pair, weather[day])}
-            for day in range(DAYS)
+            for day in range(self.days)
         ]
-        nights = having(sheet, "data-night")
-        assert len(nights) == DAYS and self.hay(DAYS - 1) >= 0
+        self.is_out = self.hay(self.days - 1) < 0
+        assert self.hay(self.days - 2) >= 0 and (self.is_out or self.days == DAYS)
+        assert self.is_out == ("out of grazing" in sheet.itertext())
         for day, night in enumerate(nights):
             self.check_trails(day, night)
             left, top, width, height = value_at(sheet[0], time_of(day, HOURS))
@@ -100,13 +107,18 @@ class Town:
     def hay(self, day):
         return HAY - sum(self.caught(earlier) for earlier in range(day + 1))
 
+    def is_out_by(self, day):
+        return self.is_out and day >= self.days - 1
+
     def in_pasture(self, day):
         return [who for who in self.houses if self.spot(who, day)[0] >= PASTURE]
 
     def has_waited(self, who, other, day):
         def is_waiting(hour):
             here = self.spot(who, day, hour)
-            return here == self.spot(who, day, hour + 1) and self.spot(other, day, hour)[0] < here[0]
+            # Only an entrant can wait for a house that isn't behind.
+            has_cause = self.is_entrant or self.spot(other, day, hour)[0] < here[0]
+            return here == self.spot(who, day, hour + 1) and has_cause
 
         return sum(is_waiting(hour) for hour in range(HOURS)) >= 2
 
@@ -156,11 +168,15 @@ def is_true(fact, day, town, rival):
     if says("Nobody in the town ate alone"):
         return company[day] == set(SLIPPERS)
     if says(r"Into the lead, \d+ suppers to \d+"):
+        if town.is_out_by(day) or rival.is_out_by(day):
+            return False
         mine, theirs = town.score(day + 1), rival.score(day + 1)
         was_behind = town.score(day) < rival.score(day)
         return fact.endswith(f" {mine} suppers to {theirs}") and mine > theirs and was_behind
     if says("Frost caught {n} houses?, hay left: {n} bales?"):
         return numbers == [town.caught(day), town.hay(day)]
+    if says("The grazing has run out"):
+        return town.hay(day) < 0
     if says("I counted {n} suppers?"):
         return numbers == [len(town.suppers[day])]
     return False
@@ -185,10 +201,10 @@ def add_up(results):
     return table
 
 
-def check_standings(results, printed, page):
+def check_standings(results, printed, page, count):
     table = add_up(results)
     pairings = {frozenset([blue[0], red[0]]) for blue, red in results}
-    assert len(table) == 7 and len(results) == len(pairings) == 21
+    assert len(table) == count and len(results) == len(pairings) == math.comb(count, 2)
 
     lines = [re.split(" {2,}", line) for line in printed.split("\n\n")[1].splitlines()[1:]]
     order = [line[0] for line in lines]
@@ -207,9 +223,30 @@ def heading(page, side):
     return page.find(f".//*[@id='{side}-sheet']/../..").find(f"{SVG}g/{SVG}text").text
 
 
-def referee(seed):
-    command = [os.environ["PROGRAM"], "--seed", str(seed), "--out", "replay.svg"]
-    printed = subprocess.run(command, check=True, capture_output=True, encoding="utf-8").stdout
+def run(seed, options):
+    command = [os.environ["PROGRAM"], "--seed", str(seed), "--out", "replay.svg", *options]
+    return subprocess.run(command, check=True, capture_output=True, encoding="utf-8").stdout
+
+
+def distance_from_dead_heat(match):
+    (_, blues, is_blue_out), (_, reds, is_red_out) = match
+    return is_blue_out + is_red_out, abs(blues - reds)
+
+
+def verdict_for(habits, blue, red):
+    low, high = sorted([blue.score(DAYS), red.score(DAYS)])
+    if blue.is_out and red.is_out:
+        return "Both towns run out of grazing, and nobody wins."
+    if blue.is_out or red.is_out:
+        return f"“{habits[blue.is_out]}” wins, as the other town runs out of grazing."
+    if low == high:
+        return f"A dead heat, at {high} suppers each."
+    return f"“{habits[red.score(DAYS) == high]}” wins, by {high} suppers to {low}."
+
+
+def referee(seed, files=(), watched=()):
+    options = [f"--habit={file}" for file in files] + [f"--watch={name}" for name in watched]
+    printed = run(seed, options)
     page = xml.parse("replay.svg").getroot()
     for animation in having(page, "keyTimes"):
         times = [float(time) for time in animation.get("keyTimes").split(";")]
@@ -221,36 +258,75 @@ def referee(seed):
     texts = [text.text or "" for text in page.iter(SVG + "text")]
     weather = [text.split()[1] for text in texts if re.fullmatch(r"\d+, \w+", text)]
     patches = list(read_patches(page))
-    blue, red = (Town(page.find(f".//*[@id='{side}-sheet']"), friendships, weather, patches)
-                 for side in ["blue", "red"])
+    habits = heading(page, "blue"), heading(page, "red")
+    blue, red = (Town(page.find(f".//*[@id='{side}-sheet']"), friendships, weather, patches,
+                      habit in ENTRANTS) for side, habit in zip(["blue", "red"], habits))
 
     totals = [int(text.text.split()[0]) for text in having(page, "data-total")]
-    assert totals == [town.score(nights) for town in [blue, red] for nights in range(DAYS + 1)]
-    low, high = sorted([blue.score(DAYS), red.score(DAYS)])
+    assert totals == [town.score(nights) for town in [blue, red] for nights in range(town.days + 1)]
     verdict = page.find(".//*[@id='verdict']").text
-    assert (f"at {high} suppers each" if low == high else f"by {high} suppers to {low}") in verdict
-    finished = re.findall(r" (\d+)  v  (\d+) ", printed)
-    assert high - low == min(abs(int(one) - int(other)) for one, other in finished)
+    assert verdict == verdict_for(habits, blue, red) + " " and verdict in printed
 
     # The sheets are headed with the habits that really scored what those sheets show.
     results = read_results(printed)
-    check_standings(results, printed, page)
-    habits = heading(page, "blue"), heading(page, "red")
-    assert ((habits[0], blue.score(DAYS), False), (habits[1], red.score(DAYS), False)) in results
-    assert "The closest match: “{}” (blue) v “{}” (red)".format(*habits) in printed
-    assert low == high or verdict.startswith(f"“{habits[red.score(DAYS) == high]}” wins")
-    assert verdict in printed and f"The closest match of season {seed}." in texts
+    check_standings(results, printed, page, 7 + len(files))
+    shown = (habits[0], blue.score(DAYS), blue.is_out), (habits[1], red.score(DAYS), red.is_out)
+    choices = [match for match in results if set(watched) <= {match[0][0], match[1][0]}]
+    assert shown in choices
+    assert distance_from_dead_heat(shown) == min(map(distance_from_dead_heat, choices))
+    kind, caption = ("chosen", "A chosen") if watched else ("closest", "The closest")
+    assert f"The {kind} match: “{habits[0]}” (blue) v “{habits[1]}” (red)" in printed
+    assert f"{caption} match of season {seed}." in texts
 
     notes = having(page, "data-note")
-    assert len(notes) == DAYS
+    assert len(notes) == max(blue.days, red.days)
     for day, note in enumerate(notes):
         words = " ".join(line.text for line in note.iter(SVG + "text"))
         date, fact = words.replace(". Hay", ", hay").rstrip(".").split(". ")[:2]
         towns = (blue, red) if note.get("class") == "blue" else (red, blue)
         assert date == f"Day {NUMBERS[day + 1]}" and f"  {note.get('class'):4}  {words}\n" in printed
-        assert is_true(fact, day, *towns), words
+        assert day < towns[0].days and is_true(fact, day, *towns), words
+    return results
+
+
+def make_up_rule(dice):
+    house = dice.choice(list(SLIPPERS)).replace("post", "post office")
+
+    def who():
+        return dice.choice(["hindmost", "neighbour", "missed", "friend", house])
+
+    def condition():
+        facts = ["morning", dice.choice(list(SLIPPERS_PERCENT)), house,
+                 f"{who()} behind {dice.randrange(200)}", f"frost within {dice.randrange(300)}"]
+        return dice.choice(["", "not "]) + dice.choice(facts)
+
+    action = dice.choice(["march", "rest", "gather", f"follow {who()}", f"wait for {who()}"])
+    conditions = " and ".join(condition() for _ in range(dice.randrange(4)))
+    return f"if {conditions}: {action}" if conditions else action
+
+
+def referee_entrants(seed, rule_count):
+    dice = random.Random(seed)
+    files = ["one.txt", "two.txt", "three.txt"]
+    for file, name in zip(files, ENTRANTS):
+        with open(file, "w", encoding="utf-8") as habit:
+            habit.write("\n".join([name, *(make_up_rule(dice) for _ in range(rule_count))]))
+
+    watched = dice.sample([*ENTRANTS, "Keep the slowest in sight"], dice.choice([1, 2]))
+    results = referee(seed, files, watched)
+
+    # Neither the last entrant nor the watching changed an earlier match.
+    assert read_results(run(seed, [f"--habit={file}" for file in files[:2]])) == results[:36]
+    assert read_results(run(seed, [])) == results[:21]
 
 
 for seed in [*range(50), 104, 2**64 - 1]:
     print("seed", seed)
     referee(seed)
+
+for seed in range(40):
+    print("seed", seed, "with entrants")
+    referee_entrants(seed, rule_count=seed % 6)
+
+print("long files")
+referee_entrants(104, rule_count=100_000)
