@@ -9,6 +9,8 @@ than she thinks.
     stet build                           # writes tmp/main
     tmp/main                             # saves supper.svg
     tmp/main --seed 49 --out other.svg   # other friendships, ground and weather
+    tmp/main --habit sociable.txt        # enters a habit of your own
+    tmp/main --watch nice                # replays a match of "Stay where it's nice"
 
 Open the picture in a browser. It plays for 82 seconds, and then starts again. A viewer that can't
 animate shows the last night. The same seed always gives the same page.
@@ -31,10 +33,68 @@ A match lasts twelve days. Each tortoise that ends a day behind the frost eats o
 bales of hay, and a town that needs a seventh has run out of grazing, and loses. The pasture ends at
 a dry-stone wall, which stops the fastest houses. NOTES.md has the finer rules.
 
+## Entering a habit of your own
+Write it in a text file, and give that to `--habit`. You can enter up to three.
+
+    Sociable, within reason
+    # Keep ahead of the frost, and otherwise go visiting.
+    if frost within 100: march
+    follow missed
+
+The first line is the name: at most 29 printable characters, and no other habit's, ignoring case.
+Each later line is a rule, either `ACTION` or `if CONDITIONS: ACTION`. Conditions are joined by `and`,
+and each may begin with `not`, as in `if rain and not frost within 150: rest`. Blank lines, lines that
+begin with `#`, and spaces at a line's ends are ignored.
+
+Each morning a tortoise may please itself for a few hours. In every hour after that, its house obeys
+the first rule whose conditions hold and whose action is possible. Failing that, it marches.
+
+| Action | The house… |
+|-|-|
+| `march` | heads for the pasture |
+| `rest` | stands still, without waiting for anyone |
+| `gather` | makes for the middle of the town, which is impossible with nobody in sight |
+| `follow WHO` | steers by that house, which is impossible for nobody |
+| `wait for WHO` | stands still for that house, which is impossible for nobody |
+
+| Condition | Holds when… |
+|-|-|
+| `morning` | it's one of the first four of the day's eight hours |
+| `fine`, `warm`, `rain`, `fog`, `cold` | that's the day's weather |
+| a house's label | this is that house |
+| `WHO behind N` | that house is more than N paces further west, so never for nobody |
+| `frost within N` | this house is at most N paces east of tonight's frost line, or is west of it |
+
+N is a whole number from 0 to 2000. WHO is another house that's in sight, or else it's nobody:
+
+| WHO | Of those in sight, it's… |
+|-|-|
+| `hindmost` | the one that's furthest west |
+| `neighbour` | the one that stopped nearest last night |
+| `missed` | the friend who has gone longest without a supper together |
+| `friend` | the nearest friend |
+| a house's label | `bakery`, `widower`, `library`, `post office`, `twins`, `lighthouse`, `astronomer` or `beekeeper` |
+
+So "Keep the slowest in sight" is `if hindmost behind 140: wait for hindmost`. For scale, a tortoise
+walks about 24 paces an hour, the frost comes on 112 a day, and supper has to be within 95 to 140.
+
+After the usual 21 matches, each entrant in turn plays red against every habit before it. A mistake in
+a file is reported with its line, as in `typo.txt:4:`, and exits with 2. A file that can't be read
+exits with 1. Either way nothing else is printed, and any old picture is left alone.
+
+## Choosing whom to watch
+`--watch TEXT` picks the habit of that name, or else the only one whose name contains TEXT, ignoring
+case. The replay is then that habit's closest match, preferring those in which fewest towns ran out.
+Give it twice to see two habits meet. Without it, the last entrant is watched, if there is one.
+
 ## What's proved, and what's tested
-Proved, for every run that finishes:
+Proved, for every run that finishes, whatever habits are entered:
 - **The league.** Every two habits meet once, and none meets itself. All matches have the same
-  friendships, and both towns in a match travel through the same ground and weather.
+  friendships, and both towns in a match travel through the same ground and weather. An entrant
+  plays red against each habit before it, in order, and entering it changes no earlier match.
+- **Rules.** A house obeys the first rule that applies, or else marches, and no rule makes it follow
+  or wait for itself or for a house that's out of sight. For each of the six walking habits, there are
+  rules that always choose as it does. Reading a file, and what each word means, are only tested.
 - **The walk.** In every hour of every day, no tortoise goes further than its pace allows in that
   weather and on that ground, and none moves while it waits. Each hour ends with them all more than
   66 paces apart. These are only limits: where a tortoise chooses to go is only tested.
@@ -46,12 +106,15 @@ Proved, for every run that finishes:
   when it's all ahead of the frost, and always does if it's all behind.
 - **Winning.** A town that runs out of grazing loses. Between two that don't, more suppers wins. A
   town that doesn't run out has walked all twelve days, and has got at least one house into the
-  pasture. "Stay where it's nice" always runs out, and never wins or draws.
+  pasture. "Stay where it's nice" always runs out, and never wins or draws. A town that's told to
+  `rest` still moves on its tortoises' whims, and it's only tested that those don't save it.
 - **The standings.** Each habit has one row, which adds up its own wins, draws, losses, times run
   out and suppers. The rows are in order of points, and then of suppers.
-- **The closest match.** Of the matches that both towns finished, the one that's picked has the
-  smallest margin, and of those, was closest night by night.
+- **The closest match.** Of the matches in which every watched habit played, the one that's picked has
+  the fewest towns run out, then the smallest margin, and of those, was closest night by night. Which
+  habit a `--watch` names is only tested.
 - **The naturalist** falls for the town that's behind after three days, or for blue if they're level.
+  She notes no lead once either town has run out.
 
 Checked on every run: each day gets one note, which is picked only from statements that pass a check
 against the record of that town's day. It's proved that a town that's still walking always has such
@@ -62,22 +125,24 @@ the naturalist adds are her own opinions.
 The proofs take the tables of paces, slippers, weather and ground as given, and which ground is under
 a spot is only tested. They stop at the record of each match, so they say nothing of how it's shown.
 
-Only tested: the habits, the whims, how a season is dealt, which true thing the naturalist picks, and
-everything that's printed or drawn.
+Only tested: the habits, the whims, how a season is dealt, the order of habits that are level, which
+true thing the naturalist picks, and everything that's printed or drawn.
 - The tests of the picture read it back as a viewer would (src/viewer.tests), and compare what's on
   show each day with the match: whose sheet it is, the houses, trails, ground, skies, frost, hay,
-  scores and notes. They also cover matches in which a town runs out.
+  scores and notes. They also cover entrants, and matches in which a town runs out.
 - They apply the stylesheet in src/art.svg too (src/style.tests), so a supper's trail only counts if
   its line can be seen on the paper. A note has to look blue or red, as its town's heading does, and
   have an arrow whose shape points up or down to that town's sheet.
 - The wall at the valley's end has to cross the sheet, with its whole label in view, whenever a house
   has reached it. The tortoises are measured from their drawings, and have to stop just short of it.
   The width of text is estimated.
-- Six seasons' printed output is compared word for word with src/printed/.
+- A name has to stop short of whatever comes next on its line. That goes by the widths of Liberation
+  Serif's letters, or for other characters by the width that the page tells the viewer to keep to.
+- Ten runs' printed output is compared word for word with src/printed/.
 - test/replay.py runs the built program, and referees the match again from the saved SVG alone,
   including each note, which has to match a known wording in full, as far as the picture shows it:
   it can't show whom a house steered by or waited for. It also adds up the standings again from the
-  printed results.
+  printed results. Some of its seasons have three entrants, whose rules are made up at random.
 
-No test looks at how the page renders in a browser, at whether one thing hides another, or at the
-other shapes and colours in src/art.svg.
+No test looks at how the page renders in a browser, at whether one thing hides another (but for
+names, and the words "out of grazing"), or at the other shapes and colours in src/art.svg.
