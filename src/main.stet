@@ -10,13 +10,14 @@ import ./watch
 
 // Plays every pairing of herding habits, prints the standings, and draws the closest match.
 data Options {
-  seed: u64 = 104,           // chooses the friendships, the ground and the weather
-  out: cli.File?,            // where to save the picture (default: supper.svg)
-  habit: List<cli.File>,     // enters a habit of your own, up to three in all
-  watch: List<cli.AnyText>,  // replays a match of the habit with TEXT in its name, or of two
+  seed: u64 = 104,    // chooses the friendships, the ground and the weather
+  out: cli.File?,     // where to save the picture (default: supper.svg)
+  habit: HabitFiles,  // enters a habit of your own, up to three in all
+  watch: WatchTexts,  // replays a match of the habit with TEXT in its name, or of two
 }
-  where habit.size <= 3, "--habit can only be given three times",
-    watch.size <= 2, "--watch can only be given twice"
+
+type HabitFiles = List<cli.File> where it.size <= 3, "can only be given three times"
+type WatchTexts = List<cli.AnyText> where it.size <= 2, "can only be given twice"
 
 Options is cli.Cli {
   seed as "-s --seed", out as "-o --out", habit as "--habit FILE", watch as "--watch TEXT"

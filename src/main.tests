@@ -209,3 +209,12 @@ test "a habit that can't be entered is refused, with where and why" with scenari
 
   with_tool(() => expect_refused("--habit {args}", exit_code, reason))
 }
+
+test "an option that's given too often is named once" with scenarios {
+  (args, reason) = each(
+    ("--habit sit.txt ".repeat(4), "supper: --habit: can only be given three times"),
+    ("--watch nice ".repeat(3), "supper: --watch: can only be given twice"),
+  )
+
+  with_tool(() => expect_refused(args.trim(), 2, reason))
+}
