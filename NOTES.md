@@ -1,14 +1,18 @@
 # Notes
 
 ## Open questions about the spec
-- **Should a tortoise that's told to `rest` still have its whims?** The ticket has the rules begin once
-  the whim is over, so it does, and a file that only says `rest` drifts east a little before it runs
-  out. So "Stay where it's nice", which has no whims, is the one habit that no file can copy.
+- **Should enough hay save a town that stands still?** By the ticket for `--hay` it would: "Stay where
+  it's nice" eats at most 81 bales, and could then win. Rule 3 and SPEC.md say that it never can, so
+  they're kept. Such a town runs out on the twelfth night, even with hay left.
+- **Should enough hay save a town that only dawdles?** It does, as that ticket says. With eight bales or
+  more, a town may finish and win with no house in the pasture. With 99, one step that wasn't a whim
+  is enough. The stricter rule would be that a town has to reach the pasture.
 
 ## Rules that must always hold
 1. Both sides of a match get the same ground, weather and friendships.
 2. A supper counts when two friends end the day within walking distance, and only then.
-3. A town that runs out of grazing never wins, and a town that stands still always runs out.
+3. A town that runs out of grazing never wins, and a town that stands still always runs out,
+   however much hay it has.
 4. Every margin note describes something that happened, in that town, on that day, and nothing on
    the page contradicts it.
 5. Every pair of habits plays once, and the match that's replayed is the closest of those in which
@@ -21,6 +25,10 @@
    original does.
 10. Rules 2, 3 and 4 hold whatever a habit's file says.
 11. A habit's name appears exactly as it was written, and overlaps nothing.
+12. A tortoise that's told to `rest` still has its whims.
+13. More hay never makes a town run out sooner, and changes no step or supper of the days that it
+    would have walked with less.
+14. The hay that a sheet shows, or a note gives, is what that town has left that night.
 
 ## Other rules
 - A resident may share several suppers in a night. Each pair of friends within walking distance
@@ -30,6 +38,11 @@
   include those of a town that later ran out. If those are equal too, the seven come first, in their
   own order, and then the entrants in theirs.
 - After the seven's 21 matches, each entrant in turn plays red against every habit before it.
+- A town stands still if, in all twelve days, no house moves except on its tortoise's whim. If its hay
+  lasts, it runs out on the twelfth night, and its sheet goes on showing the bales that it has left.
+- With six bales or fewer, a sheet draws each, and an eaten one fades. With more, it draws one, which
+  never fades, and the number left. That changes at suppertime, stops at 0, and overlaps nothing.
+- A note gives the hay left in words up to twelve, and then in figures.
 - If both towns run out of grazing, both lose. A town's suppers on the night that it runs out count.
 - Of matches that end equally close, the one whose scores were closest night by night is replayed.
   Before either of those, fewer towns run out is closer.
