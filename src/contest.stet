@@ -1,6 +1,6 @@
 // A match between two habits, and who won it.
 import ./habit { Habit }
-import ./journey { Journey, suppers_shared, travel }
+import ./journey { Bales, Journey, suppers_shared, travel, usual_hay }
 import ./season { Season, day_count }
 
 // The sides are named for the pencils that they're drawn in.
@@ -12,14 +12,22 @@ pub fn Side.rival(self) -> Side {
   if self == :blue { :red } else { :blue }
 }
 
-pub type Match { pub readonly season: Season, blue: Journey, red: Journey }
-  // Both towns travelled through the same season, and only their habits differ.
-  claim @blue == travel(@season, @blue.habit) and @red == travel(@season, @red.habit)
+pub type Match {
+  pub readonly season: Season,
+  pub readonly hay_store: Bales,
+  blue: Journey,
+  red: Journey,
+}
+  // Both towns travelled through the same season with the same hay, and only their habits differ.
+  claim @blue == travel(@season, @blue.habit, @hay_store)
+  claim @red == travel(@season, @red.habit, @hay_store)
   claim every side: Side {
     if @habit(side) == :stay { @journey(side).ran_out() }
   }
 
-  claim every side: Side { @journey(side).ran_out() or reached_pasture(@journey(side)) }
+  claim every side: Side {
+    if @hay_store < 8 { @journey(side).ran_out() or reached_pasture(@journey(side)) }
+  }
 
 // Whether a house slept in the pasture on the twelfth night. They all set out far to the west of
 // it.
@@ -27,11 +35,16 @@ spec fn reached_pasture(trip: Journey) -> Bool {
   trip.days.size == 12 and trip.days[11].dusk().spots.any(spot => spot.x >= 1300)
 }
 
-pub fn play(take season: Season, blue: Habit, red: Habit) -> Match {
+pub fn play(take season: Season, blue: Habit, red: Habit, hay_store: Bales = usual_hay) -> Match {
   claim result.habit(:blue) == blue and result.habit(:red) == red
-  claim result.season == old season
+  claim result.season == old season and result.hay_store == hay_store
 
-  Match { blue: travel(season, blue), red: travel(season, red), season }
+  Match {
+    blue: travel(season, blue, hay_store),
+    red: travel(season, red, hay_store),
+    season,
+    hay_store,
+  }
 }
 
 pub fn Match.journey(self, side: Side) -> read Journey {
@@ -58,9 +71,10 @@ pub fn Match.outcome(self, side: Side) -> Outcome {
   claim (result == :drew)
     == (not mine.ran_out() and not theirs.ran_out() and mine.score() == theirs.score())
 
-  // Standing still never earns anything, and nor does any habit that stops short of the pasture.
+  // Standing still never earns anything. With fewer bales than tortoises, nor does any habit that
+  // stops short of the pasture.
   claim if @habit(side) == :stay { result == :lost }
-  claim if result != :lost { reached_pasture(mine) }
+  claim if result != :lost and @hay_store < 8 { reached_pasture(mine) }
 
   if @journey(side).ran_out() { return :lost }
   if @journey(side.rival()).ran_out() { return :won }

@@ -8,9 +8,9 @@ import ./walk { Hour }
 // The winter pasture begins here.
 pub const pasture = 1300
 
-// A tortoise that ends the day behind the frost eats a bale. There are fewer bales than tortoises,
-// so a town that's wholly behind it for one night has run out.
-pub const hay_store = 6
+// The hay that a town sets out with. A tortoise that ends the day behind the frost eats a bale.
+pub type Bales = Int where 0 <= it <= 99
+pub const usual_hay = 6
 
 const frost_pace = 112
 
@@ -24,13 +24,13 @@ pub spec fn caught(dusk: StreetPlan, day: Int) -> Int {
 }
 
 // The bales that the town has on the morning of a day.
-pub spec fn hay_before(days: [Day], day: Int) -> Int {
-  if 0 < day <= days.size { days[day - 1].hay } else { 6 }
+pub spec fn hay_before(hay_store: Int, days: [Day], day: Int) -> Int {
+  if 0 < day <= days.size { days[day - 1].hay } else { hay_store }
 }
 
 pub fn bales_needed(dusk: StreetPlan, day: Int) -> Int {
   claim result == caught(dusk, day)
-  claim if result <= hay_store { dusk.spots.any(spot => spot.x >= frost_line(day)) }
+  claim if result < 8 { dusk.spots.any(spot => spot.x >= frost_line(day)) }
 
   dusk.spots.count(spot => spot.x < frost_line(day))
 }
@@ -74,7 +74,7 @@ pub spec fn plan_before(season: Season, days: [Day], day: Int) -> StreetPlan {
   if 0 < day <= days.size { days[day - 1].hours[hours_per_day - 1].plan } else { season.start }
 }
 
-pub fn travel(season: Season, habit: Habit) -> Journey {
+pub fn travel(season: Season, habit: Habit, hay_store: Bales = usual_hay) -> Journey {
   claim result.habit == habit and 1 <= result.days.size <= day_count
 
   // Each night's suppers are just those of the friends who ended that day within walking distance.
@@ -97,26 +97,28 @@ pub fn travel(season: Season, habit: Habit) -> Journey {
 
   // Each tortoise behind the frost eats one bale, and the town stops on the night that it's short.
   claim every number, day in result.days {
-    hay_before(result.days, number) >= 0
-      and day.hay == hay_before(result.days, number) - caught(day.dusk(), number)
+    hay_before(hay_store, result.days, number) >= 0
+      and day.hay == hay_before(hay_store, result.days, number) - caught(day.dusk(), number)
   }
 
   claim result.ran_out() == (result.days[result.days.size - 1].hay < 0)
 
-  // A town never runs out on a night when it's all ahead of the frost, or survives one when it's
-  // all behind.
+  // A town never runs out on a night when it's all ahead of the frost. With fewer bales than
+  // tortoises, it never survives one when it's all behind.
   claim every number, day in result.days {
     if day.dusk().spots.all(spot => spot.x >= frost_line(number)) { day.hay >= 0 }
   }
 
   claim every number, day in result.days {
-    if day.dusk().spots.all(spot => spot.x < frost_line(number)) { result.ran_out() }
+    is_all_behind = day.dusk().spots.all(spot => spot.x < frost_line(number))
+    if is_all_behind and hay_before(hay_store, result.days, number) < 8 { result.ran_out() }
   }
 
-  // A town that still has grazing at the end has really gone somewhere.
-  claim if not result.ran_out() {
-    result.days.size == day_count
-      and result.days[day_count - 1].dusk().spots.any(spot => spot.x >= pasture)
+  claim if not result.ran_out() { result.days.size == day_count }
+
+  // So a town that sets out with so few, and still has grazing at the end, has reached the pasture.
+  claim if hay_store < 8 and not result.ran_out() {
+    result.days[day_count - 1].dusk().spots.any(spot => spot.x >= pasture)
   }
 
   claim if habit == :stay { result.ran_out() }
@@ -128,7 +130,8 @@ pub fn travel(season: Season, habit: Habit) -> Journey {
       days[number - 1].dusk() == dawn and bales_needed(dawn, number - 1) <= hay_store
     }
 
-    invariant hay == hay_before(days, number) and dawn == plan_before(season, days, number)
+    invariant hay == hay_before(hay_store, days, number)
+      and dawn == plan_before(season, days, number)
     invariant if habit == :stay { dawn == season.start }
 
     forecast = season.forecasts[number]

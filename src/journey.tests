@@ -9,9 +9,10 @@ test "a town that stands still runs out within four nights, wherever it starts" 
 test "each tortoise behind the frost eats a bale, and the journey ends when they're gone" (
   seed: u32,
   habit: Habit,
+  hay_store: Bales,
 ) {
-  journey = travel(sample_season(seed), habit)
-  var hay = 6
+  var hay: Int = each(6, hay_store)
+  journey = travel(sample_season(seed), habit, hay)
   for number, day in journey.days {
     expect hay >= 0
     for spot in day.dusk().spots {
@@ -23,6 +24,20 @@ test "each tortoise behind the frost eats a bale, and the journey ends when they
 
   expect journey.ran_out() == (hay < 0)
   expect hay < 0 or journey.days.size == 12
+}
+
+test "more hay never ends a journey sooner, and changes nothing but the hay" (
+  seed: u32,
+  habit: Habit,
+  one: Bales,
+  other: Bales,
+) {
+  less = travel(sample_season(seed), habit, min(one, other))
+  more = travel(sample_season(seed), habit, max(one, other))
+  expect less.days.size <= more.days.size and (less.ran_out() or not more.ran_out())
+  for number, day in less.days {
+    expect more.days[number] == Day { ..day, hay: day.hay + (one - other).abs() }
+  }
 }
 
 test "each day starts where the last one stopped" (seed: u32, habit: Habit) {

@@ -2,6 +2,7 @@
 import random
 import ./contest { Match, Outcome, Side, gaps_until }
 import ./habit { Habit, regulars }
+import ./journey { Bales, usual_hay }
 import ./season { Season, day_count }
 import ./town { Friendship }
 
@@ -9,6 +10,7 @@ import ./town { Friendship }
 pub type League {
   rng: random.Rng,
   friendships: List<Friendship>,
+  pub readonly hay_store: Bales,
   pub readonly habits: List<Habit>,
   pub readonly matches: List<Match>,
 }
@@ -20,12 +22,13 @@ pub type League {
 
   claim every habit: Habit { @habits.count(it => it == habit) <= 1 }
   claim every game in @matches { game.season.friendships == @friendships }
+  claim every game in @matches { game.hay_store == @hay_store }
   claim season.has_no_repeats(@friendships)
   claim every game in @matches { town.is_roomy(game.season.start) }
 
 // Plays every pairing of the regular habits.
-pub fn League.new(seed: u64) -> League {
-  claim result.habits == regulars
+pub fn League.new(seed: u64, hay_store: Bales = usual_hay) -> League {
+  claim result.habits == regulars and result.hay_store == hay_store
 
   var rng = random.new(seed)
   friendships = season.make_friends(edit rng)
@@ -44,11 +47,11 @@ pub fn League.new(seed: u64) -> League {
           == Int(place(one) < place(other) < 7 and (place(one), place(other)) <= (at, at + played))
       }
 
-      matches.push(contest.play(Season(edit rng, friendships), blue, red))
+      matches.push(contest.play(Season(edit rng, friendships), blue, red, hay_store))
     }
   }
 
-  League { rng, friendships, habits: regulars, matches }
+  League { rng, friendships, hay_store, habits: regulars, matches }
 }
 
 // Where a habit comes among the regulars. An entrant comes after them all.
@@ -80,7 +83,7 @@ pub fn League.enter(edit self, newcomer: Habit) {
       prove @habits[..played + 1].count(it => it == rival) <= 1
     }
 
-    @matches.push(contest.play(Season(edit @rng, @friendships), rival, newcomer))
+    @matches.push(contest.play(Season(edit @rng, @friendships), rival, newcomer, @hay_store))
   }
 
   @habits.push(newcomer)

@@ -75,6 +75,15 @@ test "each entrant plays red against every habit before it, and changes no earli
   expect Set.of(played.matches.map(game => game.season.forecasts)).size == 45
 }
 
+test "every town sets out with the league's hay, entrants included" {
+  hay = each(0, 7, 99)
+  var played = League(1, hay)
+  played.enter(:entered(Entrant { name: "Onward", rules: [] }))
+
+  // The frost catches nobody on the first night.
+  expect played.matches.all(game => Side.all.all(side => game.journey(side).days[0].hay == hay))
+}
+
 test "habits that are level on points and suppers stay in the order that they entered" {
   entrants = ["Zed", "Abe"].map(name => Habit.entered(Entrant { name, rules: [] }))
   habits = regulars[..] + entrants

@@ -2,7 +2,6 @@
 // foot.
 import markup
 import ./contest { Match, Side }
-import ./journey { hay_store }
 import ./lettering { Line }
 import ./notebook { Fondness, Notebook, days_per_stage }
 import ./season { day_count }
@@ -55,7 +54,7 @@ fn endearments(game: Match) -> Html {
 fn hay(game: Match, side: Side) -> Html {
   days = game.journey(side).days
   var bales = List<Html>()
-  for bale in 0..hay_store {
+  for bale in 0..game.hay_store {
     var opacity = Track([100])
     if days.find_where(day => day.hay <= bale) is some(eaten) {
       opacity.glide(timeline.dusk(eaten), suppertime(eaten), [15])
