@@ -26,6 +26,11 @@ test "a town that runs out loses, even with more suppers" {
   expect upsets > 0
 }
 
+test "standing still loses, even with more suppers and hay to spare" {
+  games = List.filled_by(20, seed => play(sample_season(u32(seed)), :stay, :neighbour, 99))
+  expect games.any(game => game.lead(:blue) > 0) and games.all(game => game.winner() == :red)
+}
+
 test "the verdict names each way that a match can end" {
   season = sample_season(1)
   game = play(season, :neighbour, :middle)

@@ -1,5 +1,5 @@
 import ./habit { regulars }
-import ./journey { travel }
+import ./journey { Bales, travel }
 import ./samples { sample_season }
 
 fn entered(rules: Str) -> Habit { :entered(read("Mine\n{rules}", regulars)) }
@@ -18,9 +18,26 @@ test "each walking habit can be written as a file, which leads a town just as it
   expect travel(season, entered(rules)).days == travel(season, original).days
 }
 
-test "a town that's told to stand still runs out, for all its tortoises' whims" (seed: u32) {
+test "a town that's told to stand still runs out, for all its tortoises' whims" (
+  seed: u32,
+  hay: Bales,
+) {
   rules = each("rest", "wait for hindmost\nrest", "if not fog: rest\nif fog: wait for friend\nrest")
-  expect travel(sample_season(seed), entered(rules)).ran_out()
+  expect travel(sample_season(seed), entered(rules), each(6, hay, 99)).ran_out()
+}
+
+test "a tortoise that's told to rest still has its whims" (seed: u32) {
+  season = sample_season(seed)
+  days = travel(season, entered("rest"), 99).days
+  for number, day in days {
+    for house, whim in season.forecasts[number].whims {
+      for at, hour in day.hours {
+        expect hour.aims[house] == if at < whim.hours { :wander(whim.toward) } else { :rest }
+      }
+    }
+  }
+
+  expect days[11].dusk().middle().x > season.start.middle().x
 }
 
 const labels = "bakery,widower,library,post office,twins,lighthouse,astronomer,beekeeper"

@@ -42,14 +42,18 @@ pub data Day {
   hours: Hours,
   suppers: List<Friendship>,
   hay: Int,  // The bales left that night. It's below zero if there weren't enough.
+  is_grazed_bare: Bool = false,  // It's the last night, and the town has stood still all season.
 }
+
+// No amount of hay saves a town that stands still.
+pub fn Day.ran_out(self) -> Bool { @hay < 0 or @is_grazed_bare }
 
 pub fn Day.dusk(self) -> StreetPlan { @hours[hours_per_day - 1].plan }
 
 // A journey ends early on the night that the town runs out of grazing.
 pub data Journey { habit: Habit, days: List<Day> }
 
-pub fn Journey.ran_out(self) -> Bool { @days.any(day => day.hay < 0) }
+pub fn Journey.ran_out(self) -> Bool { @days.any(day => day.ran_out()) }
 
 // Every supper is worth one, even on the night that a town runs out.
 pub spec fn suppers_shared(days: [Day], nights: Int) -> Int {
@@ -101,7 +105,7 @@ pub fn travel(season: Season, habit: Habit, hay_store: Bales = usual_hay) -> Jou
       and day.hay == hay_before(hay_store, result.days, number) - caught(day.dusk(), number)
   }
 
-  claim result.ran_out() == (result.days[result.days.size - 1].hay < 0)
+  claim result.ran_out() == result.days[result.days.size - 1].ran_out()
 
   // A town never runs out on a night when it's all ahead of the frost. With fewer bales than
   // tortoises, it never survives one when it's all behind.
@@ -123,7 +127,7 @@ pub fn travel(season: Season, habit: Habit, hay_store: Bales = usual_hay) -> Jou
 
   claim if habit == :stay { result.ran_out() }
 
-  var days = List<Day>(), dawn = season.start, hay = hay_store
+  var days = List<Day>(), dawn = season.start, hay = hay_store, has_walked = false
   for number in 0..day_count {
     invariant days.size == number and 0 <= hay <= hay_store
     invariant if number > 0 {
@@ -140,7 +144,9 @@ pub fn travel(season: Season, habit: Habit, hay_store: Bales = usual_hay) -> Jou
     dusk = hours[hours_per_day - 1].plan
     hay -= bales_needed(dusk, number)
     suppers = supper.suppers(season.friendships, dusk, forecast.weather)
-    days.push(Day { weather: forecast.weather, hours, suppers, hay })
+    has_walked = has_walked or walk.has_walked(dawn, hours)
+    is_grazed_bare = number == day_count - 1 and not has_walked
+    days.push(Day { weather: forecast.weather, hours, suppers, hay, is_grazed_bare })
     if hay < 0 { break }
     dawn = dusk
   }

@@ -1,3 +1,4 @@
+import ./entry
 import ./habit { Aim, Outlook }
 import ./samples { sample_season }
 
@@ -22,8 +23,32 @@ test "each tortoise behind the frost eats a bale, and the journey ends when they
     expect day.hay == hay
   }
 
-  expect journey.ran_out() == (hay < 0)
+  expect journey.ran_out() == (hay < 0 or steps_taken(sample_season(seed), journey) == 0)
   expect hay < 0 or journey.days.size == 12
+}
+
+// The times that a house has moved, other than on a whim.
+fn steps_taken(season: Season, journey: Journey) -> Int {
+  var steps = 0, before = season.start
+  for hour in journey.days.flat_map(day => day.hours) {
+    moved = Resident.all.filter(who => hour.plan.at(who) != before.at(who))
+    steps += moved.count(who => hour.aims[Int(who)] is not :wander(_))
+    before = hour.plan
+  }
+
+  steps
+}
+
+test "with hay to spare, a town that stands still runs out on the twelfth night" (seed: u32) {
+  habit = each(Habit.stay, :entered(entry.read("Sit tight\nrest", [])))
+  days = travel(sample_season(seed), habit, 99).days
+  expect days.find_where(day => day.ran_out()) == 11 and days[11].hay > 0
+}
+
+test "but hay saves a town that walks at all, even if it stops short of the pasture" {
+  dawdler = entry.read("Dawdle\nif bakery and frost within 100 and morning: march\nrest", [])
+  journey = travel(sample_season(1), :entered(dawdler), 99)
+  expect not journey.ran_out() and journey.days[11].dusk().spots.all(spot => spot.x < pasture)
 }
 
 test "more hay never ends a journey sooner, and changes nothing but the hay" (

@@ -58,7 +58,7 @@ spec fn is_hollow_lead(note: Note, game: Match) -> Bool {
 // Whether a town has run out by the night of this day.
 spec fn has_run_out(game: Match, side: Side, day: Int) -> Bool {
   days = game.journey(side).days
-  days[..(day + 1).clamp(0, days.size)].any(night => night.hay < 0)
+  days[..(day + 1).clamp(0, days.size)].any(night => night.hay < 0 or night.is_grazed_bare)
 }
 
 fn observations(game: Match, day: Size) -> List<Note> {
@@ -87,7 +87,7 @@ fn scene(game: Match, side: Side, day: Size) -> Scene {
     days: game.journey(side).days[..day + 1],
     rival_score: rival.score_after(day + 1),
     rival_score_before: rival.score_after(day),
-    rival_ran_out: rival.days.first_items(day + 1).any(night => night.hay < 0),
+    rival_ran_out: rival.days.first_items(day + 1).any(night => night.ran_out()),
   }
 }
 

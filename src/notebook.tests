@@ -23,6 +23,12 @@ test "any match gets a true note for each day, and running out is never passed o
   }
 }
 
+test "a town that stood still is noted as running out, though it has hay left" {
+  game = contest.play(sample_season(1), :middle, :stay, 99)
+  expect write(game).notes[11] == Note { day: 11, side: :red, sighting: :ran_out }
+  expect scene(game, :blue, 11).rival_ran_out and not scene(game, :blue, 10).rival_ran_out
+}
+
 test "a note about the lead gives both towns' real scores" {
   var leads = 0
   for seed in 0..10 {

@@ -114,12 +114,12 @@ pub fn Scene.happened(self, sighting: Sighting) -> Bool {
     :took_lead(score, rival_score) => score == @days.sum(day => day.suppers.size)
       and rival_score == @rival_score
       and score > rival_score
-      and @days.all(day => day.hay >= 0)
+      and not @days.any(day => day.ran_out())
       and not @rival_ran_out
       and earlier.sum(day => day.suppers.size) < @rival_score_before
     :ate_hay(bales, left) =>
       bales == journey.bales_needed(dusk, number) and left == today.hay and left >= 0
-    :ran_out => today.hay < 0
+    :ran_out => today.ran_out()
     :tally(suppers) => suppers == today.suppers.size
   }
 }

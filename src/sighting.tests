@@ -150,6 +150,7 @@ test "the town as a whole" {
   expect said([day_at(row), feast], "lead", rival: (1, 7)) == []
   expect said([feast, feast], "lead", rival: (1, 6)) == []
   expect said([day_at(row), Day { ..feast, hay: -1 }], "lead", rival: (1, 6)) == []
+  expect said([day_at(row), Day { ..feast, is_grazed_bare: true }], "lead", rival: (1, 6)) == []
 }
 
 test "hay and its end" {
@@ -157,6 +158,7 @@ test "hay and its end" {
   expect said([Day { ..behind, hay: 0 }], "Frost")
     == ["Frost caught one house. Hay left: no bales."]
   expect said([Day { ..behind, hay: 0 }], "run out") == []
+  expect said([Day { ..behind, is_grazed_bare: true }], "run out") == ["The grazing has run out."]
   expect said([Day { ..behind, hay: -1 }], "Frost") == []
   expect said([Day { ..behind, hay: -1 }], "run out") == ["The grazing has run out."]
 }

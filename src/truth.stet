@@ -50,9 +50,9 @@ pub spec fn is_fact(sighting: Sighting, scene: Scene) -> Bool {
     :took_lead(score, rival_score) => score == suppers_shared(days, days.size)
       and score > rival_score == scene.rival_score
       and suppers_shared(days, last) < scene.rival_score_before
-      and not (days.any(day => day.hay < 0) or scene.rival_ran_out)
+      and not (days.any(day => day.hay < 0 or day.is_grazed_bare) or scene.rival_ran_out)
     :ate_hay(bales, left) => bales == caught(today.hours[7].plan, last) and left == today.hay >= 0
-    :ran_out => today.hay < 0
+    :ran_out => today.hay < 0 or today.is_grazed_bare
     :tally(suppers) => suppers == today.suppers.size
   }
 }

@@ -69,6 +69,18 @@ pub spec fn is_walkable(season: Season, weather: Weather, dawn: StreetPlan, hour
   }
 }
 
+// Whether any house moved in these hours, other than on its tortoise's whim.
+pub fn has_walked(dawn: StreetPlan, hours: [Hour]) -> Bool {
+  for at, hour in hours {
+    before = if at == 0 { dawn } else { hours[at - 1].plan }
+    for house, aim in hour.aims {
+      if aim is not :wander(_) and hour.plan.spots[house] != before.spots[house] { return true }
+    }
+  }
+
+  false
+}
+
 // `friends` has a list for each resident, with the most missed friend first.
 pub fn walk_day(
   season: Season,
