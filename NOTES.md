@@ -41,7 +41,7 @@
 - A town stands still if, in all twelve days, no house moves except on its tortoise's whim. If its hay
   lasts, it runs out on the twelfth night, and its sheet goes on showing the bales that it has left.
 - With six bales or fewer, a sheet draws each, and an eaten one fades. With more, it draws one, which
-  never fades, and the number left. That changes at suppertime, stops at 0, and overlaps nothing.
+  never fades, and the number left. That changes as the lamps are lit, stops at 0, and overlaps nothing.
 - A note gives the hay left in words up to twelve, and then in figures.
 - If both towns run out of grazing, both lose. A town's suppers on the night that it runs out count.
 - Of matches that end equally close, the one whose scores were closest night by night is replayed.

@@ -6,7 +6,10 @@ import ./lettering { Line }
 import ./notebook { Fondness, Notebook, days_per_stage }
 import ./season { day_count }
 import ./sheet
-import ./timeline { Track, dawn, hour_start, shown, suppertime }
+import ./timeline { Track, dawn, hour_start, lamps_lit, shown, suppertime }
+
+// A heading has room to draw this many bales.
+const bales_in_a_row = 6
 
 // Goes along the top edge of the side's sheet.
 pub fn heading(game: Match, side: Side, book: Notebook) -> Html {
@@ -52,6 +55,19 @@ fn endearments(game: Match) -> Html {
 }
 
 fn hay(game: Match, side: Side) -> Html {
+  bales = if game.hay_store <= bales_in_a_row {
+    bale_row(game, side)
+  } else {
+    bale_count(game, side)
+  }
+
+  "<text class=\"faint\" x=\"662\" y=\"-13\" font-size=\"14\" text-anchor=\"end\">hay</text>{bales}"
+}
+
+fn draw_bale(place: Int) -> Html { "<use href=\"#bale\" x=\"{670 + place * 21}\" y=\"-23\"/>" }
+
+// Each bale fades as it's eaten.
+fn bale_row(game: Match, side: Side) -> Html {
   days = game.journey(side).days
   var bales = List<Html>()
   for bale in 0..game.hay_store {
@@ -60,10 +76,24 @@ fn hay(game: Match, side: Side) -> Html {
       opacity.glide(timeline.dusk(eaten), suppertime(eaten), [15])
     }
 
-    bales.push(opacity.fade("<use href=\"#bale\" x=\"{670 + bale * 21}\" y=\"-23\"/>"))
+    bales.push(opacity.fade(draw_bale(bale)))
   }
 
-  "<text class=\"faint\" x=\"662\" y=\"-13\" font-size=\"14\" text-anchor=\"end\">hay</text>{bales}"
+  "{bales}"
+}
+
+// One bale, and the number that are left.
+fn bale_count(game: Match, side: Side) -> Html {
+  days = game.journey(side).days
+  var counts = List<Html>()
+  for nights in 0..=days.size {
+    left = if nights == 0 { game.hay_store } else { max(days[nights - 1].hay, 0) }
+    text: Html = "<text x=\"694\" y=\"-12\" font-size=\"17\">{left}</text>"
+    from = if nights == 0 { 0 } else { lamps_lit(nights - 1) }
+    counts.push(shown(from, if nights < days.size { lamps_lit(nights) } else { none }, text))
+  }
+
+  "{draw_bale(0)}{counts}"
 }
 
 fn suppers(game: Match, side: Side) -> Html {

@@ -1,4 +1,5 @@
 import ./habit { Habit }
+import ./journey { Bales }
 import ./samples { sample_season }
 import ./timeline { dusk, loop_ms }
 import ./viewer { Mark, page_of, sheet_of }
@@ -46,6 +47,59 @@ test "each sheet is headed with its own habit, hay and running total, in its own
       }
     }
   }
+}
+
+// Checks each sheet's hay before and after every supper, and in the still picture.
+fn expect_hay_shown(game: Match, hay_store: Int) {
+  picture = page_of(game)
+  var moments: List<(Int?, Int)> = [(0, 0), (loop_ms - 1, 12), (none, 12)]
+  for day in 0..game.length() {
+    moments.extend([(dusk(day), day), (suppertime(day), day + 1)])
+  }
+
+  for (moment, nights) in moments {
+    marks = picture.at(moment)
+    for side in Side.all {
+      var left = hay_store
+      for number, day in game.journey(side).days.first_items(nights) {
+        left = max(left - day.dusk().spots.count(spot => spot.x < 68 + 112 * number), 0)
+      }
+
+      heading = heading_of(marks, side)
+      bales = heading.filter(mark => mark.uses("bale"))
+      figures = heading.filter(mark => mark.text.to_int() is not none)
+      expect texts(heading).has("hay")
+      if hay_store <= 6 {
+        expect figures.is_empty()
+        expect bales.map(bale => bale.opacity)
+          == List.filled_by(hay_store, at => if at < left { 100 } else { 15 })
+        continue
+      }
+
+      expect texts(figures) == ["{left}"] and (bales + figures).map(it => it.opacity) == [100, 100]
+
+      // The number fits between the bale and the running total, which is written leftward.
+      figure = figures[0]
+      total = heading.first_where(mark => mark.get("data-total") != "") else panic("it has a total")
+      expect picture.east_of(bales[0]) + 3.0 < F64(figure.x)
+      expect F64(figure.x) + figure.text_width(figure.number("font-size"))
+        < F64(total.x) - total.text_width(total.number("font-size"))
+    }
+  }
+}
+
+test "each sheet shows the hay that its town has left" (
+  seed: u32,
+  blue: Habit,
+  red: Habit,
+  hay: Bales,
+) {
+  expect_hay_shown(contest.play(sample_season(seed), blue, red, hay), hay)
+}
+
+test "up to six bales are drawn one by one, and more are counted, down to 0" {
+  hay = each(0, 1, 6, 7, 20, 99)
+  expect_hay_shown(contest.play(sample_season(1), :missed, :stay, hay), hay)
 }
 
 test "the calendar gives each day's weather, and each town's suppers once they've been had" (
