@@ -2,6 +2,7 @@ import cli
 import io
 import system
 import ./entry
+import ./journey { Bales, usual_hay }
 import ./league { League }
 import ./notebook
 import ./page
@@ -10,10 +11,11 @@ import ./watch
 
 // Plays every pairing of herding habits, prints the standings, and draws the closest match.
 data Options {
-  seed: u64 = 104,    // chooses the friendships, the ground and the weather
-  out: cli.File?,     // where to save the picture (default: supper.svg)
-  habit: HabitFiles,  // enters a habit of your own, up to three in all
-  watch: WatchTexts,  // replays a match of the habit with TEXT in its name, or of two
+  seed: u64 = 104,         // chooses the friendships, the ground and the weather
+  hay: Bales = usual_hay,  // the bales that every town starts with
+  out: cli.File?,          // where to save the picture (default: supper.svg)
+  habit: HabitFiles,       // enters a habit of your own, up to three in all
+  watch: WatchTexts,       // replays a match of the habit with TEXT in its name, or of two
 }
 
 type HabitFiles = List<cli.File> where it.size <= 3, "can only be given three times"
@@ -25,7 +27,7 @@ Options is cli.Cli {
 
 fn main() -> u8 {
   options = cli.read<Options>("supper") catch e { return cli.report(e) }
-  var played = League(options.seed)
+  var played = League(options.seed, options.hay)
   for file in options.habit {
     text = io.read_text(file.path()) catch e { return io.report(1, "supper: {e}") }
     entrant = entry.read(text, played.habits) catch mistake {

@@ -41,6 +41,7 @@ fn write_habits() {
   write_file("bread.txt", "Bread\nfollow bakery\n")
   write_file("mine/tea.txt", tea)
   write_file("plain.txt", "Just keep on walking, my dear\n")
+  write_file("fog.txt", "Sit out the fog\nif fog: rest\nfollow missed\n")
   write_file("sit.txt", "Sit tight\nrest\n")
   write_file(
     "typo.txt",
@@ -217,4 +218,43 @@ test "an option that's given too often is named once" with scenarios {
   )
 
   with_tool(() => expect_refused(args.trim(), 2, reason))
+}
+
+test "--hay starts every town with that many bales, entrants included" with scenarios {
+  (args, file) = each(
+    ("--hay 20", "hay-20.txt"),
+    ("--hay 0", "hay-0.txt"),
+    ("--seed 5 --hay 14 --habit fog.txt", "fog-hay-14.txt"),
+  )
+
+  expect_printed(args, file)
+}
+
+test "a town may eat its last bale and win, but runs out if it's one short" with scenarios {
+  (hay, file) = each((10, "last-bale.txt"), (9, "one-bale-short.txt"))
+  expect_printed("--seed 1 --watch miss --watch middle --hay {hay}", file)
+}
+
+test "the last --hay counts" with scenarios {
+  expect_printed("--hay 30 --seed 3 --hay 6", "seed-3.txt")
+}
+
+test "--hay 6 prints and draws the same as no --hay" with scenarios {
+  with_tool(() => {
+    usual = (run_command(""), read_file("supper.svg"))
+    expect (run_command("--hay 6"), read_file("supper.svg")) == usual
+  })
+}
+
+test "hay that isn't a whole number from 0 to 99 is refused" with scenarios {
+  args = each("--hay 100", "--hay plenty", "--hay -1", "--hay 6.5", "--hay ''", "--hay")
+  with_tool(() => expect_refused(args, 2, "--hay"))
+}
+
+test "the help gives the range of --hay, and its default" with scenarios {
+  with_tool(() => {
+    expect run_command("--help").stdout.lines().any(line => {
+      line.contains("--hay N") and line.ends_with("starts with (0 to 99) (6 by default)")
+    })
+  })
 }

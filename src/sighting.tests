@@ -162,3 +162,8 @@ test "hay and its end" {
   expect said([Day { ..behind, hay: -1 }], "Frost") == []
   expect said([Day { ..behind, hay: -1 }], "run out") == ["The grazing has run out."]
 }
+
+test "the hay left is in words up to twelve, and then in figures" {
+  (left, words) = each((1, "one bale"), (12, "twelve bales"), (13, "13 bales"), (98, "98 bales"))
+  expect Sighting.ate_hay(1, left).sentence() == "Frost caught one house. Hay left: {words}."
+}
