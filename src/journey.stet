@@ -78,6 +78,13 @@ pub spec fn plan_before(season: Season, days: [Day], day: Int) -> StreetPlan {
   if 0 < day <= days.size { days[day - 1].hours[hours_per_day - 1].plan } else { season.start }
 }
 
+// No house has moved in any of these days, except on a whim.
+pub spec fn stood_still(season: Season, days: [Day]) -> Bool {
+  every number, day in days {
+    walk.stands_still(plan_before(season, days, number), day.hours)
+  }
+}
+
 pub fn travel(season: Season, habit: Habit, hay_store: Bales = usual_hay) -> Journey {
   claim result.habit == habit and 1 <= result.days.size <= day_count
 
@@ -105,7 +112,14 @@ pub fn travel(season: Season, habit: Habit, hay_store: Bales = usual_hay) -> Jou
       and day.hay == hay_before(hay_store, result.days, number) - caught(day.dusk(), number)
   }
 
-  claim result.ran_out() == result.days[result.days.size - 1].ran_out()
+  // It runs out if it's short of hay, or has stood still all season, and for no other reason.
+  claim result.ran_out()
+    == (result.days[result.days.size - 1].hay < 0 or stood_still(season, result.days))
+  claim every number, day in result.days {
+    day.is_grazed_bare == (number == 11 and stood_still(season, result.days))
+  }
+
+  claim result.days.size == 12 or result.days[result.days.size - 1].hay < 0
 
   // A town never runs out on a night when it's all ahead of the frost. With fewer bales than
   // tortoises, it never survives one when it's all behind.
@@ -117,8 +131,6 @@ pub fn travel(season: Season, habit: Habit, hay_store: Bales = usual_hay) -> Jou
     is_all_behind = day.dusk().spots.all(spot => spot.x < frost_line(number))
     if is_all_behind and hay_before(hay_store, result.days, number) < 8 { result.ran_out() }
   }
-
-  claim if not result.ran_out() { result.days.size == day_count }
 
   // So a town that sets out with so few, and still has grazing at the end, has reached the pasture.
   claim if hay_store < 8 and not result.ran_out() {
@@ -136,7 +148,8 @@ pub fn travel(season: Season, habit: Habit, hay_store: Bales = usual_hay) -> Jou
 
     invariant hay == hay_before(hay_store, days, number)
       and dawn == plan_before(season, days, number)
-    invariant if habit == :stay { dawn == season.start }
+    invariant has_walked == not stood_still(season, days)
+    invariant if habit == :stay { dawn == season.start and not has_walked }
 
     forecast = season.forecasts[number]
     friends = Resident.all.map(me => friends_by_longing(me, season.friendships, days))

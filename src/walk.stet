@@ -69,8 +69,20 @@ pub spec fn is_walkable(season: Season, weather: Weather, dawn: StreetPlan, hour
   }
 }
 
+// In each of these hours, each house stayed where it was, unless its tortoise had a whim.
+pub spec fn stands_still(dawn: StreetPlan, hours: [Hour]) -> Bool {
+  every at, hour in hours {
+    before = if at == 0 { dawn } else { hours[at - 1].plan }
+    every house in 0..8 {
+      hour.plan.spots[house] == before.spots[house] or hour.aims[house] is :wander(_)
+    }
+  }
+}
+
 // Whether any house moved in these hours, other than on its tortoise's whim.
 pub fn has_walked(dawn: StreetPlan, hours: [Hour]) -> Bool {
+  claim result == not stands_still(dawn, hours)
+
   for at, hour in hours {
     before = if at == 0 { dawn } else { hours[at - 1].plan }
     for house, aim in hour.aims {
