@@ -100,6 +100,12 @@ pub fn travel(season: Season, habit: Habit, hay_store: Bales = usual_hay) -> Jou
     walk.is_walkable(season, day.weather, plan_before(season, result.days, number), day.hours)
   }
 
+  // A day's walk depends on the suppers before it, but not on the hay.
+  claim every number, day in result.days {
+    earlier = result.days.map(it => it.suppers)[..number]
+    day.hours == walk_next_day(season, habit, plan_before(season, result.days, number), earlier)
+  }
+
   claim if is_roomy(season.start) {
     every day in result.days {
       every hour in day.hours { is_roomy(hour.plan) }
@@ -140,6 +146,7 @@ pub fn travel(season: Season, habit: Habit, hay_store: Bales = usual_hay) -> Jou
   claim if habit == :stay { result.ran_out() }
 
   var days = List<Day>(), dawn = season.start, hay = hay_store, has_walked = false
+  var nights = List<List<Friendship>>()
   for number in 0..day_count {
     invariant days.size == number and 0 <= hay <= hay_store
     invariant if number > 0 {
@@ -150,13 +157,17 @@ pub fn travel(season: Season, habit: Habit, hay_store: Bales = usual_hay) -> Jou
       and dawn == plan_before(season, days, number)
     invariant has_walked == not stood_still(season, days)
     invariant if habit == :stay { dawn == season.start and not has_walked }
+    invariant nights == days.map(day => day.suppers)
+    invariant every at, day in days {
+      day.hours == walk_next_day(season, habit, plan_before(season, days, at), nights[..at])
+    }
 
     forecast = season.forecasts[number]
-    friends = Resident.all.map(me => friends_by_longing(me, season.friendships, days))
-    hours = walk.walk_day(season, forecast, frost_line(number), habit, dawn, friends)
+    hours = walk_next_day(season, habit, dawn, nights)
     dusk = hours[hours_per_day - 1].plan
     hay -= bales_needed(dusk, number)
     suppers = supper.suppers(season.friendships, dusk, forecast.weather)
+    nights.push(suppers)
     has_walked = has_walked or walk.has_walked(dawn, hours)
     is_grazed_bare = number == day_count - 1 and not has_walked
     days.push(Day { weather: forecast.weather, hours, suppers, hay, is_grazed_bare })
@@ -167,10 +178,70 @@ pub fn travel(season: Season, habit: Habit, hay_store: Bales = usual_hay) -> Jou
   Journey { habit, days }
 }
 
+// More hay never makes a town run out sooner, and changes no step or supper of the days that it
+// would have walked with less.
+pub proof fn more_hay_does_no_harm(season: Season, habit: Habit, less: Bales, more: Bales) {
+  require less <= more
+
+  spec lean = travel(season, habit, less)
+  spec rich = travel(season, habit, more)
+  claim lean.days.size <= rich.days.size
+  claim if rich.ran_out() { lean.ran_out() }
+  claim every number, day in lean.days {
+    day.hours == rich.days[number].hours and day.suppers == rich.days[number].suppers
+  }
+
+  days_agree(season, habit, less, more, min(lean.days.size, rich.days.size))
+}
+
+proof fn days_agree(season: Season, habit: Habit, less: Bales, more: Bales, count: Int) {
+  spec lean = travel(season, habit, less).days
+  spec rich = travel(season, habit, more).days
+
+  require 0 <= count
+
+  claim if count <= lean.size and count <= rich.size {
+    every number in 0..count {
+      lean[number].hours == rich[number].hours
+        and lean[number].suppers == rich[number].suppers
+        and rich[number].hay - lean[number].hay == more - less
+    }
+  }
+
+  if 0 < count <= min(lean.size, rich.size) {
+    days_agree(season, habit, less, more, count - 1)
+    prove lean.map(day => day.suppers)[..count - 1] == rich.map(day => day.suppers)[..count - 1]
+    prove plan_before(season, lean, count - 1) == plan_before(season, rich, count - 1)
+    prove lean[count - 1].hours == rich[count - 1].hours
+  }
+}
+
+// `nights` has the suppers of each day so far.
+fn walk_next_day(
+  season: Season,
+  habit: Habit,
+  dawn: StreetPlan,
+  nights: [List<Friendship>],
+) -> List<Hour> {
+  friends = Resident.all.map(me => friends_by_longing(me, season.friendships, nights))
+  walk.walk_day(
+    season,
+    season.forecasts[nights.size],
+    frost_line(nights.size),
+    habit,
+    dawn,
+    friends,
+  )
+}
+
 // Puts the friend whose last supper with `me` was longest ago first.
-fn friends_by_longing(me: Resident, friendships: [Friendship], days: [Day]) -> List<Resident> {
+fn friends_by_longing(
+  me: Resident,
+  friendships: [Friendship],
+  nights: [List<Friendship>],
+) -> List<Resident> {
   mine = friendships.filter(pair => pair.includes(me))
   by_last_supper =
-    mine.sorted_by(pair => days.find_last_where(day => day.suppers.has(pair)) else -1)
+    mine.sorted_by(pair => nights.find_last_where(suppers => suppers.has(pair)) else -1)
   by_last_supper.map(pair => pair.friend_of(me))
 }

@@ -75,10 +75,9 @@ test "each day starts where the last one stopped" (seed: u32, habit: Habit) {
 }
 
 test "a friend who has never come to supper is missed most" {
-  day = travel(sample_season(1), :middle).days[0]
   friendships = [Resident.twins, :post, :library].map(friend => Friendship(:bakery, friend))
-  days = [Day { ..day, suppers: [friendships[1]] }, Day { ..day, suppers: [friendships[0]] }]
-  expect friends_by_longing(:bakery, friendships, days) == [:library, :post, :twins]
+  nights: List<List<Friendship>> = [[friendships[1]], [friendships[0]]]
+  expect friends_by_longing(:bakery, friendships, nights) == [:library, :post, :twins]
 }
 
 test "a tortoise has its whim first, and then the habit steers by that day's town" (
@@ -90,11 +89,12 @@ test "a tortoise has its whim first, and then the habit steers by that day's tow
   var now = season.start
   for number, day in days {
     last_night = now
+    nights = days[..number].map(earlier => earlier.suppers)
     frost = 68 + 112 * number
     for hour, record in day.hours {
       for me in Resident.all {
         whim = season.forecasts[number].whims[Int(me)]
-        friends = friends_by_longing(me, season.friendships, days[..number])
+        friends = friends_by_longing(me, season.friendships, nights)
         outlook = Outlook { me, hour, weather: day.weather, frost, now, last_night, friends }
         has_whim = hour < whim.hours and habit != :stay
         expect record.aims[Int(me)]
