@@ -101,8 +101,10 @@ test "from the night that a town runs out, and only then, its sheet says so, cle
   seed: u32,
   blue: Habit,
   red: Habit,
+  hay: journey.Bales,
 ) {
-  game = contest.play(sample_season(seed), each(blue, Habit.stay), red)
+  (habit, bales) = each((blue, 6), (Habit.stay, 6), (blue, hay), (Habit.stay, 99))
+  game = contest.play(sample_season(seed), habit, red, bales)
   picture = page_of(game)
 
   // Each moment, and how many nights have come by then.
@@ -116,7 +118,9 @@ test "from the night that a town runs out, and only then, its sheet says so, cle
     for side in Side.all {
       drawn = marks.filter(mark => mark.section == "{side}-sheet")
       stamps = drawn.filter(mark => mark.text == "out of grazing")
-      expect stamps.size == game.journey(side).days.first_items(nights).count(day => day.hay < 0)
+      expect stamps.size == game.journey(side).days
+        .first_items(nights)
+        .count(day => day.hay < 0 or day.is_grazed_bare)
       for stamp in stamps {
         expect stamp.opacity == 100 and viewer.pencil(stamp.style.fill()) == side
         size = stamp.number("font-size")

@@ -5,8 +5,10 @@ The houses' animation says where everyone stopped. From that, this works out who
 supper, and compares the lantern trails, the scores, the verdict and the notes. It also adds up the
 league again from the printed results, and checks that the picture and the print agree.
 Some seasons have three entrants with rules made up at random, and watch habits picked at random.
+Others have more or less hay than usual.
 """
 import collections
+import functools
 import math
 import os
 import random
@@ -28,10 +30,16 @@ def time_of(day, hour):
     return day * 6000 + 700 + hour * 320
 
 
-def value_at(animation, ms):
+@functools.lru_cache
+def read_keys(animation):
     loop = int(animation.get("dur").removesuffix("ms"))
     times = [round(float(time) * loop / 10) * 10 for time in animation.get("keyTimes").split(";")]
     values = [[float(n) for n in value.split()] for value in animation.get("values").split(";")]
+    return times, values
+
+
+def value_at(animation, ms):
+    times, values = read_keys(animation)
     at = max(index for index, time in enumerate(times) if time <= ms)
     share = (ms - times[at]) / (times[at + 1] - times[at])
     return tuple(a + (b - a) * share for a, b in zip(values[at], values[at + 1]))
@@ -55,7 +63,8 @@ def read_patches(page):
 
 
 class Town:
-    def __init__(self, sheet, friendships, weather, patches, is_entrant):
+    def __init__(self, sheet, friendships, weather, patches, is_entrant, hay_store):
+        self.hay_store = hay_store
         self.is_entrant = is_entrant
         self.weather = weather
         self.patches = patches
@@ -67,9 +76,14 @@ class Town:
             {pair for pair in friendships if self.gap(pair, day) <= reach(pair, weather[day])}
             for day in range(self.days)
         ]
-        self.is_out = self.hay(self.days - 1) < 0
+        is_stamped = "out of grazing" in sheet.itertext()
+
+        # The picture can't show which steps were whims, but none lasts beyond the fifth hour.
+        may_be_whims = self.stood_still(from_hour=5) and not self.in_pasture(DAYS - 1)
+        stood_still = self.stood_still(from_hour=0) or (may_be_whims and is_stamped)
+        self.is_out = self.hay(self.days - 1) < 0 or stood_still
         assert self.hay(self.days - 2) >= 0 and (self.is_out or self.days == DAYS)
-        assert self.is_out == ("out of grazing" in sheet.itertext())
+        assert self.is_out == is_stamped
         for day, night in enumerate(nights):
             self.check_trails(day, night)
             left, top, width, height = value_at(sheet[0], time_of(day, HOURS))
@@ -89,6 +103,10 @@ class Town:
         """Where each hour began and ended."""
         return [(self.spot(who, day, hour), self.spot(who, day, hour + 1)) for hour in range(HOURS)]
 
+    def stood_still(self, from_hour):
+        return self.days == DAYS and all(start == end for who in self.houses for day in range(DAYS)
+                                         for start, end in self.steps(who, day)[from_hour:])
+
     def hours_in(self, ground, who, day):
         return sum(all(math.dist(middle, spot) <= radius for spot in step)
                    for kind, middle, radius in self.patches if kind == ground
@@ -105,7 +123,7 @@ class Town:
         return sum(self.spot(who, day)[0] < frost for who in self.houses)
 
     def hay(self, day):
-        return HAY - sum(self.caught(earlier) for earlier in range(day + 1))
+        return self.hay_store - sum(self.caught(earlier) for earlier in range(day + 1))
 
     def is_out_by(self, day):
         return self.is_out and day >= self.days - 1
@@ -175,8 +193,10 @@ def is_true(fact, day, town, rival):
         return fact.endswith(f" {mine} suppers to {theirs}") and mine > theirs and was_behind
     if says("Frost caught {n} houses?, hay left: {n} bales?"):
         return numbers == [town.caught(day), town.hay(day)]
+    if left := says(r"Frost caught {n} houses?, hay left: (\d+) bales"):
+        return numbers == [town.caught(day)] and int(left[1]) == town.hay(day) > 12
     if says("The grazing has run out"):
-        return town.hay(day) < 0
+        return town.is_out_by(day)
     if says("I counted {n} suppers?"):
         return numbers == [len(town.suppers[day])]
     return False
@@ -223,7 +243,19 @@ def heading(page, side):
     return page.find(f".//*[@id='{side}-sheet']/../..").find(f"{SVG}g/{SVG}text").text
 
 
-def run(seed, options):
+def check_hay(page, side, town):
+    groups = page.find(f".//*[@id='{side}-sheet']/../..")[0].findall(SVG + "g")
+    for day in range(-1, town.days):
+        suppertime = max(time_of(day, HOURS) + 1300, 0)
+        shown = [group[1] for group in groups if value_at(group[0], suppertime) == (1,)]
+        bales = sum(mark.get("href") == "#bale" for mark in shown)
+        figures = [int(mark.text) for mark in shown if (mark.text or "").isdigit()]
+        left = max(town.hay(day), 0)
+        assert (bales, figures) == ((left, []) if town.hay_store <= 6 else (0, [left]))
+
+
+def run(seed, options, hay):
+    options = options if hay == HAY else [*options, f"--hay={hay}"]
     command = [os.environ["PROGRAM"], "--seed", str(seed), "--out", "replay.svg", *options]
     return subprocess.run(command, check=True, capture_output=True, encoding="utf-8").stdout
 
@@ -244,9 +276,9 @@ def verdict_for(habits, blue, red):
     return f"“{habits[red.score(DAYS) == high]}” wins, by {high} suppers to {low}."
 
 
-def referee(seed, files=(), watched=()):
+def referee(seed, files=(), watched=(), hay=HAY):
     options = [f"--habit={file}" for file in files] + [f"--watch={name}" for name in watched]
-    printed = run(seed, options)
+    printed = run(seed, options, hay)
     page = xml.parse("replay.svg").getroot()
     for animation in having(page, "keyTimes"):
         times = [float(time) for time in animation.get("keyTimes").split(";")]
@@ -260,7 +292,9 @@ def referee(seed, files=(), watched=()):
     patches = list(read_patches(page))
     habits = heading(page, "blue"), heading(page, "red")
     blue, red = (Town(page.find(f".//*[@id='{side}-sheet']"), friendships, weather, patches,
-                      habit in ENTRANTS) for side, habit in zip(["blue", "red"], habits))
+                      habit in ENTRANTS, hay) for side, habit in zip(["blue", "red"], habits))
+    check_hay(page, "blue", blue)
+    check_hay(page, "red", red)
 
     totals = [int(text.text.split()[0]) for text in having(page, "data-total")]
     assert totals == [town.score(nights) for town in [blue, red] for nights in range(town.days + 1)]
@@ -305,7 +339,7 @@ def make_up_rule(dice):
     return f"if {conditions}: {action}" if conditions else action
 
 
-def referee_entrants(seed, rule_count):
+def referee_entrants(seed, rule_count, hay=HAY):
     dice = random.Random(seed)
     files = ["one.txt", "two.txt", "three.txt"]
     for file, name in zip(files, ENTRANTS):
@@ -313,11 +347,11 @@ def referee_entrants(seed, rule_count):
             habit.write("\n".join([name, *(make_up_rule(dice) for _ in range(rule_count))]))
 
     watched = dice.sample([*ENTRANTS, "Keep the slowest in sight"], dice.choice([1, 2]))
-    results = referee(seed, files, watched)
+    results = referee(seed, files, watched, hay)
 
     # Neither the last entrant nor the watching changed an earlier match.
-    assert read_results(run(seed, [f"--habit={file}" for file in files[:2]])) == results[:36]
-    assert read_results(run(seed, [])) == results[:21]
+    assert read_results(run(seed, [f"--habit={file}" for file in files[:2]], hay)) == results[:36]
+    assert read_results(run(seed, [], hay)) == results[:21]
 
 
 for seed in [*range(50), 104, 2**64 - 1]:
@@ -327,6 +361,12 @@ for seed in [*range(50), 104, 2**64 - 1]:
 for seed in range(40):
     print("seed", seed, "with entrants")
     referee_entrants(seed, rule_count=seed % 6)
+
+for seed, hay in enumerate([0, 1, 5, 7, 8, 13, 20, 40, 70, 79, 81, 99]):
+    print("seed", seed, "with", hay, "bales")
+    referee(seed, hay=hay)
+    referee(seed, watched=["Seek whoever you miss most", "Stay where it's nice"], hay=hay)
+    referee_entrants(seed, rule_count=seed % 6, hay=hay)
 
 print("long files")
 referee_entrants(104, rule_count=100_000)
