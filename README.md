@@ -11,6 +11,7 @@ than she thinks.
     tmp/main --seed 49 --out other.svg   # other friendships, ground and weather
     tmp/main --habit sociable.txt        # enters a habit of your own
     tmp/main --watch nice                # replays a match of "Stay where it's nice"
+    tmp/main --hay 20                    # gives every town 20 bales, in place of six
 
 Open the picture in a browser. It plays for 82 seconds, and then starts again. A viewer that can't
 animate shows the last night. The same seed always gives the same page.
@@ -29,9 +30,20 @@ output. `--out` refuses `-` and named pipes, and `/dev/stdout` would mix the two
 | March till lunch, then call | marches all morning, and then steers by its nearest friend |
 | Stay where it's nice | doesn't move, and is here as a warning |
 
-A match lasts twelve days. Each tortoise that ends a day behind the frost eats one of the town's six
-bales of hay, and a town that needs a seventh has run out of grazing, and loses. The pasture ends at
-a dry-stone wall, which stops the fastest houses. NOTES.md has the finer rules.
+A match lasts twelve days. Each tortoise that ends a day behind the frost eats one of the town's bales
+of hay, and a town that needs more than it has left has run out of grazing, and loses. The pasture
+ends at a dry-stone wall, which stops the fastest houses. NOTES.md has the finer rules.
+
+## Choosing the hay
+`--hay N` starts every town in every match with N bales, entrants included. N is a whole number from 0
+to 99, and is 6 by default. If it's given twice, the last counts. Any other N is refused: the command
+prints only the reason, exits with 2, and leaves any old picture alone.
+
+A sheet draws up to six bales, which fade as they're eaten. With more, it draws one, and writes the
+number left beside it.
+
+No amount of hay saves a town that stands still. If none of its houses has moved by the twelfth night,
+except on a tortoise's whim, it runs out of grazing then, even with bales to spare.
 
 ## Entering a habit of your own
 Write it in a text file, and give that to `--habit`. You can enter up to three.
@@ -52,7 +64,7 @@ the first rule whose conditions hold and whose action is possible. Failing that,
 | Action | The house… |
 |-|-|
 | `march` | heads for the pasture |
-| `rest` | stands still, without waiting for anyone |
+| `rest` | stands still, without waiting for anyone, though its tortoise still has its whims |
 | `gather` | makes for the middle of the town, which is impossible with nobody in sight |
 | `follow WHO` | steers by that house, which is impossible for nobody |
 | `wait for WHO` | stands still for that house, which is impossible for nobody |
@@ -90,8 +102,8 @@ Give it twice to see two habits meet. Without it, the last entrant is watched, i
 ## What's proved, and what's tested
 Proved, for every run that finishes, whatever habits are entered:
 - **The league.** Every two habits meet once, and none meets itself. All matches have the same
-  friendships, and both towns in a match travel through the same ground and weather. An entrant
-  plays red against each habit before it, in order, and entering it changes no earlier match.
+  friendships and hay, and both towns in a match travel through the same ground and weather. An
+  entrant plays red against each habit before it, in order, and entering it changes no earlier match.
 - **Rules.** A house obeys the first rule that applies, or else marches, and no rule makes it follow
   or wait for itself or for a house that's out of sight. For each of the six walking habits, there are
   rules that always choose as it does. Reading a file, and what each word means, are only tested.
@@ -101,13 +113,15 @@ Proved, for every run that finishes, whatever habits are entered:
 - **Suppers.** Each night's are exactly those of the friends who ended that day within walking
   distance, and no weather sends anyone further than their slippers go. A town's score is the number
   of its suppers, and no friendship is listed twice, so none counts twice.
-- **Hay.** A town starts with six bales, and loses one for each tortoise that ends a day behind the
-  frost. It runs out, and stops, on the first night that it's short. It never runs out on a night
-  when it's all ahead of the frost, and always does if it's all behind.
+- **Hay.** A town starts with the league's bales, and loses one for each tortoise that ends a day
+  behind the frost. It runs out, and stops, on the first night that it's short, or else on the twelfth
+  if no house has moved except on a whim, and never otherwise. In the same season, more hay never
+  makes a town run out sooner, and changes no step or supper of the days that it would have walked
+  with less. Reading `--hay`, and that it doesn't change the seasons that are dealt, are only tested.
 - **Winning.** A town that runs out of grazing loses. Between two that don't, more suppers wins. A
-  town that doesn't run out has walked all twelve days, and has got at least one house into the
-  pasture. "Stay where it's nice" always runs out, and never wins or draws. A town that's told to
-  `rest` still moves on its tortoises' whims, and it's only tested that those don't save it.
+  town that doesn't run out has walked all twelve days, and if it set out with fewer than eight
+  bales, has got at least one house into the pasture. Whatever the hay, "Stay where it's nice" and any
+  town that moves only on its tortoises' whims always run out, and so never win or draw.
 - **The standings.** Each habit has one row, which adds up its own wins, draws, losses, times run
   out and suppers. The rows are in order of points, and then of suppers.
 - **The closest match.** Of the matches in which every watched habit played, the one that's picked has
@@ -129,7 +143,7 @@ Only tested: the habits, the whims, how a season is dealt, the order of habits t
 true thing the naturalist picks, and everything that's printed or drawn.
 - The tests of the picture read it back as a viewer would (src/viewer.tests), and compare what's on
   show each day with the match: whose sheet it is, the houses, trails, ground, skies, frost, hay,
-  scores and notes. They also cover entrants, and matches in which a town runs out.
+  scores and notes. They also cover entrants, other amounts of hay, and towns that run out.
 - They apply the stylesheet in src/art.svg too (src/style.tests), so a supper's trail only counts if
   its line can be seen on the paper. A note has to look blue or red, as its town's heading does, and
   have an arrow whose shape points up or down to that town's sheet.
@@ -138,11 +152,13 @@ true thing the naturalist picks, and everything that's printed or drawn.
   The width of text is estimated.
 - A name has to stop short of whatever comes next on its line. That goes by the widths of Liberation
   Serif's letters, or for other characters by the width that the page tells the viewer to keep to.
-- Ten runs' printed output is compared word for word with src/printed/.
+- Sixteen runs' printed output is compared word for word with src/printed/.
 - test/replay.py runs the built program, and referees the match again from the saved SVG alone,
   including each note, which has to match a known wording in full, as far as the picture shows it:
   it can't show whom a house steered by or waited for. It also adds up the standings again from the
   printed results. Some of its seasons have three entrants, whose rules are made up at random.
+  Some have more or less hay, which it counts on each sheet every night.
 
 No test looks at how the page renders in a browser, at whether one thing hides another (but for
-names, and the words "out of grazing"), or at the other shapes and colours in src/art.svg.
+names, the number of bales, and the words "out of grazing"), or at the other shapes and colours in
+src/art.svg.

@@ -84,6 +84,16 @@ test "every town sets out with the league's hay, entrants included" {
   expect played.matches.all(game => Side.all.all(side => game.journey(side).days[0].hay == hay))
 }
 
+test "the hay doesn't change the seasons that are dealt" {
+  seasons = [6, each(0, 99)].map(hay => {
+    var played = League(1, hay)
+    played.enter(:entered(Entrant { name: "Onward", rules: [] }))
+    played.matches.map(game => game.season)
+  })
+
+  expect seasons[0] == seasons[1]
+}
+
 test "habits that are level on points and suppers stay in the order that they entered" {
   entrants = ["Zed", "Abe"].map(name => Habit.entered(Entrant { name, rules: [] }))
   habits = regulars[..] + entrants
