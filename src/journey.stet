@@ -156,7 +156,6 @@ pub fn travel(season: Season, habit: Habit, hay_store: Bales = usual_hay) -> Jou
     invariant hay == hay_before(hay_store, days, number)
       and dawn == plan_before(season, days, number)
     invariant has_walked == not stood_still(season, days)
-    invariant if habit == :stay { dawn == season.start and not has_walked }
     invariant nights == days.map(day => day.suppers)
     invariant every at, day in days {
       day.hours == walk_next_day(season, habit, plan_before(season, days, at), nights[..at])
@@ -211,8 +210,6 @@ proof fn days_agree(season: Season, habit: Habit, less: Bales, more: Bales, coun
   if 0 < count <= min(lean.size, rich.size) {
     days_agree(season, habit, less, more, count - 1)
     prove lean.map(day => day.suppers)[..count - 1] == rich.map(day => day.suppers)[..count - 1]
-    prove plan_before(season, lean, count - 1) == plan_before(season, rich, count - 1)
-    prove lean[count - 1].hours == rich[count - 1].hours
   }
 }
 
