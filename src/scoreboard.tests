@@ -1,4 +1,4 @@
-import ./habit { Habit }
+import ./habit { Entrant, Habit }
 import ./journey { Bales }
 import ./samples { sample_season }
 import ./timeline { dusk, loop_ms }
@@ -67,7 +67,9 @@ fn expect_hay_shown(game: Match, hay_store: Int) {
 
       heading = heading_of(marks, side)
       bales = heading.filter(mark => mark.uses("bale"))
-      figures = heading.filter(mark => mark.text.to_int() is not none)
+
+      // A habit's name may be a number too, but that's at the sheet's left edge.
+      figures = heading.filter(mark => mark.text.to_int() is not none and mark.x > 100)
       expect texts(heading).has("hay")
       if hay_store <= 6 {
         expect figures.is_empty()
@@ -100,6 +102,11 @@ test "each sheet shows the hay that its town has left" (
 test "up to six bales are drawn one by one, and more are counted, down to 0" {
   hay = each(0, 1, 6, 7, 20, 99)
   expect_hay_shown(contest.play(sample_season(1), :missed, :stay, hay), hay)
+}
+
+test "a habit whose name is a number has its hay shown like any other" {
+  (numbered, hay) = (Habit.entered(Entrant { name: "1", rules: [] }), each(0, 7))
+  expect_hay_shown(contest.play(sample_season(0), numbered, :lunch, hay), hay)
 }
 
 test "the calendar gives each day's weather, and each town's suppers once they've been had" (

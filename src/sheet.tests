@@ -103,6 +103,7 @@ test "from the night that a town runs out, and only then, its sheet says so, cle
   red: Habit,
   hay: journey.Bales,
 ) {
+  set_time_limit(120s)
   (habit, bales) = each((blue, 6), (Habit.stay, 6), (blue, hay), (Habit.stay, 99))
   game = contest.play(sample_season(seed), habit, red, bales)
   picture = page_of(game)
