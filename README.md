@@ -104,43 +104,46 @@ Proved, for every run that finishes, whatever habits are entered:
 - **The league.** Every two habits meet once, and none meets itself. All matches have the same
   friendships and hay, and both towns in a match travel through the same ground and weather. An
   entrant plays red against each habit before it, in order, and entering it changes no earlier match.
-- **Rules.** A house obeys the first rule that applies, or else marches, and no rule makes it follow
-  or wait for itself or for a house that's out of sight. For each of the six walking habits, there are
-  rules that always choose as it does. Reading a file, and what each word means, are only tested.
-- **The walk.** In every hour of every day, no tortoise goes further than its pace allows in that
-  weather and on that ground, and none moves while it waits. Each hour ends with them all more than
-  66 paces apart. These are only limits: where a tortoise chooses to go is only tested.
-- **Suppers.** Each night's are exactly those of the friends who ended that day within walking
-  distance, and no weather sends anyone further than their slippers go. A town's score is the number
-  of its suppers, and no friendship is listed twice, so none counts twice.
+- **Rules.** A habit's rules choose the action of the first one that applies, or else `march`. They
+  never have a house follow or wait for itself, or for a house that's out of sight. For each of the
+  six walking habits, there are rules that always choose as it does. That a house then does what its
+  rules chose is only tested, and so is what each word in a rule means.
+- **The walk.** In each hour, no tortoise goes further than its pace allows in that weather and on
+  that ground, and none moves while it waits. Each hour ends with them all more than 66 paces apart.
+  These are only limits: which way a tortoise goes, and that it goes at all, are only tested.
+- **Suppers.** Two friends share a supper if they end the day within walking distance, and only then.
+  No weather sends anyone further than their slippers go. A town's score is the number of its suppers,
+  and none counts twice.
 - **Hay.** A town starts with the league's bales, and loses one for each tortoise that ends a day
-  behind the frost. It runs out, and stops, on the first night that it's short, or else on the twelfth
-  if no house has moved except on a whim, and never otherwise. In the same season, more hay never
-  makes a town run out sooner, and changes no step or supper of the days that it would have walked
-  with less. Reading `--hay`, and that it doesn't change the seasons that are dealt, are only tested.
-- **Winning.** A town that runs out of grazing loses. Between two that don't, more suppers wins. A
-  town that doesn't run out has walked all twelve days, and if it set out with fewer than eight
-  bales, has got at least one house into the pasture. Whatever the hay, "Stay where it's nice" and any
-  town that moves only on its tortoises' whims always run out, and so never win or draw.
+  behind the frost. It runs out of grazing, and stops, on the first night that it's short. It also runs
+  out on the twelfth night if no house has moved except on a whim. Nothing else makes it run out.
+- **More hay** never makes a town run out sooner, and changes no step or supper of the days that it
+  would have walked with less. That's with all else the same. It's only tested that `--hay` leaves a
+  seed's friendships, ground, weather, starting places and whims as they were.
+- **Winning.** A town that runs out of grazing loses. Between two that don't, more suppers wins.
+  Whatever the hay, "Stay where it's nice" always runs out, and so does any town that moves only on
+  whims. A town that doesn't run out has lasted all twelve days. If it set out with fewer than eight
+  bales, it has also got a house into the pasture. With more, it may win without getting there.
 - **The standings.** Each habit has one row, which adds up its own wins, draws, losses, times run
   out and suppers. The rows are in order of points, and then of suppers.
 - **The closest match.** Of the matches in which every watched habit played, the one that's picked has
-  the fewest towns run out, then the smallest margin, and of those, was closest night by night. Which
-  habit a `--watch` names is only tested.
+  the fewest towns run out, then the smallest margin, and of those, was closest night by night.
 - **The naturalist** falls for the town that's behind after three days, or for blue if they're level.
   She notes no lead once either town has run out.
 
-Checked on every run: each day gets one note, which is picked only from statements that pass a check
-against the record of that town's day. It's proved that a town that's still walking always has such
-a statement, that no note skips the check, and that whatever passes it is true of that record, in
-the sense that src/truth.stet gives each kind of note. The wording is only tested. The remarks that
-the naturalist adds are her own opinions.
+Checked on every run: each day's note is picked from statements that pass a check against the record
+of that town's day. It's proved that there's always such a statement, that no note skips the check,
+and that whatever passes is true of the record. src/truth.stet says what "true" means for each kind of
+note. The wording is only tested, and the remarks that the naturalist adds are her own opinions.
 
-The proofs take the tables of paces, slippers, weather and ground as given, and which ground is under
-a spot is only tested. They stop at the record of each match, so they say nothing of how it's shown.
+The proofs are about the record of each match, and not about how it's printed or drawn. They take
+the tables of paces, slippers, weather and ground as given. They also trust the record about why a
+house moved or stopped, such as on a whim or to wait for another.
 
-Only tested: the habits, the whims, how a season is dealt, the order of habits that are level, which
-true thing the naturalist picks, and everything that's printed or drawn.
+Also only tested: reading the options and the habits' files, which habit a `--watch` names, how the
+built-in habits steer, the whims, how a seed makes the ground and weather, which ground is under a
+spot, the order of habits that are level, which true thing the naturalist picks, and everything that's
+printed or drawn.
 - The tests of the picture read it back as a viewer would (src/viewer.tests), and compare what's on
   show each day with the match: whose sheet it is, the houses, trails, ground, skies, frost, hay,
   scores and notes. They also cover entrants, other amounts of hay, and towns that run out.
