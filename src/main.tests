@@ -258,3 +258,18 @@ test "the help gives the range of --hay, and its default" with scenarios {
     })
   })
 }
+
+test "the picture isn't saved over a habit's file" with scenarios {
+  (args, file) = each(
+    ("--habit keep.txt --out keep.txt", "keep.txt"),
+    ("--habit keep.txt --out ./keep.txt", "keep.txt"),
+    ("--habit supper.svg", "supper.svg"),
+  )
+
+  with_tool(() => {
+    write_file(file, sociable)
+    run = run_command(args)
+    expect read_file(file) == sociable
+    expect run.exit_code == 2 and run.stdout == "" and run.stderr.contains("--out")
+  })
+}
