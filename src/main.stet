@@ -25,6 +25,12 @@ Options is cli.Cli {
   seed as "-s --seed", out as "-o --out", habit as "--habit FILE", watch as "--watch TEXT"
 }
 
+// Nothing is written but the picture, and only once it's known not to be any file that was read.
+claim never uses files except [io.read_text, io.is_same_file, io.save]
+claim before io.save(picture, _, _) {
+  every io.read_text(file, _) returned _ { io.is_same_file(file, picture) returned false }
+}
+
 fn main() -> u8 {
   options = cli.read<Options>("supper") catch e { return cli.report(e) }
   var played = League(options.seed, options.hay)
