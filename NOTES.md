@@ -29,6 +29,7 @@
 13. More hay never makes a town run out sooner, and changes no step or supper of the days that it
     would have walked with less.
 14. The hay that a sheet shows, or a note gives, is what that town has left that night.
+15. No run changes a habit's file that it was given.
 
 ## Other rules
 - A resident may share several suppers in a night. Each pair of friends within walking distance
@@ -77,11 +78,12 @@
   letter is cut off at the edge of its line.
 - The last night lingers just as it was, with its lanterns and any rain, fog or snow.
 - The picture is only for a file, and the results always go to standard output.
-- The picture replaces any file of its name. If it can't be saved, the command prints only the
-  reason, and exits with 1. A bad option exits with 2.
+- The picture replaces any file of its name, except a habit's, for which a hard link counts as the
+  same file. If it can't be saved, the command prints only the reason, and exits with 1. A bad option
+  exits with 2.
 - A name's 29 characters are Unicode code points: letters, marks, numbers, punctuation, symbols and
   the plain space. Names that differ only in case, or in how an accent was typed, are the same name.
 - A rule's words are in lower case, with any spaces between them. A `#` only begins a comment at the
   start of a line. A file with a name and no rules just marches.
 - A habit's file is UTF-8, and any other can't be read. Only the first fault is reported: too many
-  options, then each file in turn, and then each `--watch`.
+  options, then each file in turn, then each `--watch`, and then a picture that would replace a habit.

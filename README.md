@@ -19,6 +19,9 @@ animate shows the last night. The same seed always gives the same page.
 The picture can't go down a pipe. It's only for a file, and the results always go to standard
 output. `--out` refuses `-` and named pipes, and `/dev/stdout` would mix the two.
 
+The picture never replaces one of the run's habit files. If `--out`, or the default supper.svg, leads
+to one by any path or link, the command prints only the reason, writes nothing, and exits with 2.
+
 ## The habits
 | Habit | Each hour, a house… |
 |-|-|
@@ -130,6 +133,9 @@ Proved, for every run that finishes, whatever habits are entered:
   the fewest towns run out, then the smallest margin, and of those, was closest night by night.
 - **The naturalist** falls for the town that's behind after three days, or for blue if they're level.
   She notes no lead once either town has run out.
+- **Your files.** The command saves a file only after the system has said that it's none of the files
+  that were read, and writes to files in no other way. That doesn't cover another program moving them
+  in between. The refusal's wording and exit code are only tested.
 
 Checked on every run: each day's note is picked from statements that pass a check against the record
 of that town's day. It's proved that there's always such a statement, that no note skips the check,
@@ -161,6 +167,7 @@ printed or drawn.
   it can't show whom a house steered by or waited for. It also adds up the standings again from the
   printed results. Some of its seasons have three entrants, whose rules are made up at random.
   Some have more or less hay, which it counts on each sheet every night.
+- test/paths.py names a habit's file and the picture by many paths and links, on a real disk.
 
 No test looks at how the page renders in a browser, at whether one thing hides another (but for
 names, the number of bales, and the words "out of grazing"), or at the other shapes and colours in

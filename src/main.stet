@@ -27,6 +27,7 @@ Options is cli.Cli {
 
 // Nothing is written but the picture, and only once it's known not to be any file that was read.
 claim never uses files except [io.read_text, io.is_same_file, io.save]
+
 claim before io.save(picture, _, _) {
   every io.read_text(file, _) returned _ { io.is_same_file(file, picture) returned false }
 }
@@ -48,13 +49,20 @@ fn main() -> u8 {
     return refuse("--watch: {refusal.reason}")
   }
 
+  path: Path = if options.out is some(file) { file.path() } else { "supper.svg" }
+  for file in options.habit {
+    is_same = io.is_same_file(file.path(), path) catch e { return io.report(1, "supper: {e}") }
+    if is_same {
+      return refuse("--out: the picture would replace the habit in {file.text()}")
+    }
+  }
+
   is_chosen = not watched.is_empty()
   matches = played.matches
   standings = league.standings(played.habits, matches)
   closest = league.closest(matches, watched)
   book = notebook.write(closest)
 
-  path: Path = if options.out is some(file) { file.path() } else { "supper.svg" }
   picture = page.draw(closest, book, standings, options.seed, is_chosen)
   io.save(path, picture) catch e { return io.report(1, "supper: {e}") }
 

@@ -273,3 +273,15 @@ test "the picture isn't saved over a habit's file" with scenarios {
     expect run.exit_code == 2 and run.stdout == "" and run.stderr.contains("--out")
   })
 }
+
+test "any other mistake is reported before a picture that would replace a habit" with scenarios {
+  (args, exit_code, reason) = each(
+    ("--habit typo.txt", u8(2), "typo.txt:4:"),
+    ("--habit lost.txt", 1, "lost.txt"),
+    ("--watch toast", 2, "supper: --watch:"),
+    ("--hay 100", 2, "--hay"),
+    ("", 2, "supper: --out: the picture would replace the habit in sit.txt\n"),
+  )
+
+  with_tool(() => expect_refused("--habit sit.txt --out sit.txt {args}".trim(), exit_code, reason))
+}
