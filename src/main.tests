@@ -43,6 +43,7 @@ fn write_habits() {
   write_file("plain.txt", "Just keep on walking, my dear\n")
   write_file("fog.txt", "Sit out the fog\nif fog: rest\nfollow missed\n")
   write_file("sit.txt", "Sit tight\nrest\n")
+  write_file("barely.txt", "Barely\nif twins and morning and not frost within 100: march\nrest\n")
   write_file(
     "typo.txt",
     "Nearly right\n\n# The next line has a slip.\nif fog: follow baker\ngather\n",
@@ -284,4 +285,8 @@ test "any other mistake is reported before a picture that would replace a habit"
   )
 
   with_tool(() => expect_refused("--habit sit.txt --out sit.txt {args}".trim(), exit_code, reason))
+}
+
+test "a town that dawdles loses, though it has more suppers and hay to spare" with scenarios {
+  expect_printed("--seed 0 --hay 99 --habit barely.txt --watch Barely --watch bread", "barely.txt")
 }
