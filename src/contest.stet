@@ -25,9 +25,7 @@ pub type Match {
     if @habit(side) == :stay { @journey(side).ran_out() }
   }
 
-  claim every side: Side {
-    if @hay_store < 8 { @journey(side).ran_out() or reached_pasture(@journey(side)) }
-  }
+  claim every side: Side { @journey(side).ran_out() or reached_pasture(@journey(side)) }
 
 // Whether a house slept in the pasture on the twelfth night. They all set out far to the west of
 // it.
@@ -71,10 +69,10 @@ pub fn Match.outcome(self, side: Side) -> Outcome {
   claim (result == :drew)
     == (not mine.ran_out() and not theirs.ran_out() and mine.score() == theirs.score())
 
-  // Standing still never earns anything. With fewer bales than tortoises, nor does any habit that
-  // stops short of the pasture.
+  // Whatever the hay, standing still never earns anything, and nor does stopping short of the
+  // pasture.
   claim if @habit(side) == :stay { result == :lost }
-  claim if result != :lost and @hay_store < 8 { reached_pasture(mine) }
+  claim if result != :lost { reached_pasture(mine) }
 
   if @journey(side).ran_out() { return :lost }
   if @journey(side.rival()).ran_out() { return :won }
@@ -85,6 +83,7 @@ pub fn Match.outcome(self, side: Side) -> Outcome {
 pub fn Match.winner(self) -> Side? {
   claim every side: Side { (result == side) == (@outcome(side) == :won) }
   claim if result is some(side) { not @journey(side).ran_out() and @habit(side) != :stay }
+  claim if result is some(side) { reached_pasture(@journey(side)) }
 
   Side.all.first_where(side => @outcome(side) == :won)
 }
