@@ -1,18 +1,14 @@
 # Notes
 
 ## Open questions about the spec
-- **Should enough hay save a town that stands still?** By the ticket for `--hay` it would: "Stay where
-  it's nice" eats at most 81 bales, and could then win. Rule 3 and SPEC.md say that it never can, so
-  they're kept. Such a town runs out on the twelfth night, even with hay left.
-- **Should enough hay save a town that only dawdles?** It does, as that ticket says. With eight bales or
-  more, a town may finish and win with no house in the pasture. With 99, one step that wasn't a whim
-  is enough. The stricter rule would be that a town has to reach the pasture.
+None.
 
 ## Rules that must always hold
 1. Both sides of a match get the same ground, weather and friendships.
 2. A supper counts when two friends end the day within walking distance, and only then.
 3. A town that runs out of grazing never wins, and a town that stands still always runs out,
-   however much hay it has.
+   however much hay it has. A town that wins has a house in the pasture on the twelfth night, whatever
+   its hay and its habit.
 4. Every margin note describes something that happened, in that town, on that day, and nothing on
    the page contradicts it.
 5. Every pair of habits plays once, and the match that's replayed is the closest of those in which
@@ -40,7 +36,8 @@
   own order, and then the entrants in theirs.
 - After the seven's 21 matches, each entrant in turn plays red against every habit before it.
 - A town stands still if, in all twelve days, no house moves except on its tortoise's whim. If its hay
-  lasts, it runs out on the twelfth night, and its sheet goes on showing the bales that it has left.
+  lasts, it runs out on the twelfth night, even if whims have carried a house into the pasture.
+- A town that runs out with hay left goes on showing those bales.
 - With six bales or fewer, a sheet draws each, and an eaten one fades. With more, it draws one, which
   never fades, and the number left. That changes as the lamps are lit, stops at 0, and overlaps nothing.
 - A note gives the hay left in words up to twelve, and then in figures.

@@ -34,8 +34,9 @@ to one by any path or link, the command prints only the reason, writes nothing, 
 | Stay where it's nice | doesn't move, and is here as a warning |
 
 A match lasts twelve days. Each tortoise that ends a day behind the frost eats one of the town's bales
-of hay, and a town that needs more than it has left has run out of grazing, and loses. The pasture
-ends at a dry-stone wall, which stops the fastest houses. NOTES.md has the finer rules.
+of hay, and a town that needs more than it has left has run out of grazing, and loses. So has a
+town that ends with no house in the pasture. The pasture ends at a dry-stone wall, which stops the
+fastest houses. NOTES.md has the finer rules.
 
 ## Choosing the hay
 `--hay N` starts every town in every match with N bales, entrants included. N is a whole number from 0
@@ -45,8 +46,13 @@ prints only the reason, exits with 2, and leaves any old picture alone.
 A sheet draws up to six bales, which fade as they're eaten. With more, it draws one, and writes the
 number left beside it.
 
-No amount of hay saves a town that stands still. If none of its houses has moved by the twelfth night,
-except on a tortoise's whim, it runs out of grazing then, even with bales to spare.
+No amount of hay saves a town that dawdles. If it has no house in the winter pasture on the twelfth
+night, it runs out of grazing then, even with bales to spare. One house there is enough. If the hay
+had lasted, even to the last bale, the town's note is "No house is in the pasture, so the grazing has
+run out."
+
+Nor does hay save a town that stands still. If none of its houses has moved by the twelfth night,
+except on a tortoise's whim, it runs out then, wherever they are.
 
 ## Entering a habit of your own
 Write it in a text file, and give that to `--habit`. You can enter up to three.
@@ -119,14 +125,16 @@ Proved, for every run that finishes, whatever habits are entered:
   and none counts twice.
 - **Hay.** A town starts with the league's bales, and loses one for each tortoise that ends a day
   behind the frost. It runs out of grazing, and stops, on the first night that it's short. It also runs
-  out on the twelfth night if no house has moved except on a whim. Nothing else makes it run out.
+  out on the twelfth night if no house is in the pasture, or if none has moved except on a whim. Nothing
+  else makes it run out. With fewer than eight bales, a town whose hay lasts is never short of the
+  pasture.
 - **More hay** never makes a town run out sooner, and changes no step or supper of the days that it
   would have walked with less. That's with all else the same. It's only tested that `--hay` leaves a
   seed's friendships, ground, weather, starting places and whims as they were.
 - **Winning.** A town that runs out of grazing loses. Between two that don't, more suppers wins.
   Whatever the hay, "Stay where it's nice" always runs out, and so does any town that moves only on
-  whims. A town that doesn't run out has lasted all twelve days. If it set out with fewer than eight
-  bales, it has also got a house into the pasture. With more, it may win without getting there.
+  whims. A town that doesn't run out has lasted all twelve days, and has a house in the pasture on the
+  twelfth night, whatever its hay and its habit.
 - **The standings.** Each habit has one row, which adds up its own wins, draws, losses, times run
   out and suppers. The rows are in order of points, and then of suppers.
 - **The closest match.** Of the matches in which every watched habit played, the one that's picked has
@@ -161,7 +169,7 @@ printed or drawn.
   The width of text is estimated.
 - A name has to stop short of whatever comes next on its line. That goes by the widths of Liberation
   Serif's letters, or for other characters by the width that the page tells the viewer to keep to.
-- Sixteen runs' printed output is compared word for word with src/printed/.
+- Twenty-one runs' printed output is compared word for word with src/printed/.
 - test/replay.py runs the built program, and referees the match again from the saved SVG alone,
   including each note, which has to match a known wording in full, as far as the picture shows it:
   it can't show whom a house steered by or waited for. It also adds up the standings again from the

@@ -1,6 +1,6 @@
 // A match between two habits, and who won it.
 import ./habit { Habit }
-import ./journey { Bales, Journey, suppers_shared, travel, usual_hay }
+import ./journey { Bales, Journey, reached_pasture, suppers_shared, travel, usual_hay }
 import ./season { Season, day_count }
 
 // The sides are named for the pencils that they're drawn in.
@@ -25,13 +25,9 @@ pub type Match {
     if @habit(side) == :stay { @journey(side).ran_out() }
   }
 
-  claim every side: Side { @journey(side).ran_out() or reached_pasture(@journey(side)) }
-
-// Whether a house slept in the pasture on the twelfth night. They all set out far to the west of
-// it.
-spec fn reached_pasture(trip: Journey) -> Bool {
-  trip.days.size == 12 and trip.days[11].dusk().spots.any(spot => spot.x >= 1300)
-}
+  claim every side: Side {
+    @journey(side).ran_out() or reached_pasture(@journey(side).days)
+  }
 
 pub fn play(take season: Season, blue: Habit, red: Habit, hay_store: Bales = usual_hay) -> Match {
   claim result.habit(:blue) == blue and result.habit(:red) == red
@@ -72,7 +68,7 @@ pub fn Match.outcome(self, side: Side) -> Outcome {
   // Whatever the hay, standing still never earns anything, and nor does stopping short of the
   // pasture.
   claim if @habit(side) == :stay { result == :lost }
-  claim if result != :lost { reached_pasture(mine) }
+  claim if result != :lost { reached_pasture(mine.days) }
 
   if @journey(side).ran_out() { return :lost }
   if @journey(side.rival()).ran_out() { return :won }
@@ -83,7 +79,7 @@ pub fn Match.outcome(self, side: Side) -> Outcome {
 pub fn Match.winner(self) -> Side? {
   claim every side: Side { (result == side) == (@outcome(side) == :won) }
   claim if result is some(side) { not @journey(side).ran_out() and @habit(side) != :stay }
-  claim if result is some(side) { reached_pasture(@journey(side)) }
+  claim if result is some(side) { reached_pasture(@journey(side).days) }
 
   Side.all.first_where(side => @outcome(side) == :won)
 }

@@ -42,11 +42,17 @@ pub data Day {
   hours: Hours,
   suppers: List<Friendship>,
   hay: Int,  // The bales left that night. It's below zero if there weren't enough.
-  is_grazed_bare: Bool = false,  // It's the last night, and the town has stood still all season.
+  // It's the last night, and the town has no house in the pasture, or has stood still all season.
+  is_grazed_bare: Bool = false,
 }
 
-// No amount of hay saves a town that stands still.
+// No amount of hay saves a town that dawdles or stands still.
 pub fn Day.ran_out(self) -> Bool { @hay < 0 or @is_grazed_bare }
+
+// Whether the town's hay lasted, but it ran out for want of a house in the pasture.
+pub fn Day.fell_short(self) -> Bool { @is_grazed_bare and @hay >= 0 and is_short(@dusk()) }
+
+fn is_short(plan: StreetPlan) -> Bool { plan.spots.all(spot => spot.x < pasture) }
 
 pub fn Day.dusk(self) -> StreetPlan { @hours[hours_per_day - 1].plan }
 
@@ -85,6 +91,12 @@ pub spec fn stood_still(season: Season, days: [Day]) -> Bool {
   }
 }
 
+// Whether a house slept in the pasture on the twelfth night. They all set out far to the west of
+// it.
+pub spec fn reached_pasture(days: [Day]) -> Bool {
+  days.size == 12 and days[11].dusk().spots.any(spot => spot.x >= 1300)
+}
+
 pub fn travel(season: Season, habit: Habit, hay_store: Bales = usual_hay) -> Journey {
   claim result.habit == habit and 1 <= result.days.size <= day_count
 
@@ -118,12 +130,11 @@ pub fn travel(season: Season, habit: Habit, hay_store: Bales = usual_hay) -> Jou
       and day.hay == hay_before(hay_store, result.days, number) - caught(day.dusk(), number)
   }
 
-  // It runs out if it's short of hay, or has stood still all season, and for no other reason.
-  claim result.ran_out()
-    == (result.days[result.days.size - 1].hay < 0 or stood_still(season, result.days))
-  claim every number, day in result.days {
-    day.is_grazed_bare == (number == 11 and stood_still(season, result.days))
-  }
+  // It runs out if it's short of hay or of the pasture, or has stood still all season, and for no
+  // other reason.
+  spec dawdled = not reached_pasture(result.days) or stood_still(season, result.days)
+  claim result.ran_out() == (result.days[result.days.size - 1].hay < 0 or dawdled)
+  claim every number, day in result.days { day.is_grazed_bare == (number == 11 and dawdled) }
 
   claim result.days.size == 12 or result.days[result.days.size - 1].hay < 0
 
@@ -138,9 +149,9 @@ pub fn travel(season: Season, habit: Habit, hay_store: Bales = usual_hay) -> Jou
     if is_all_behind and hay_before(hay_store, result.days, number) < 8 { result.ran_out() }
   }
 
-  // So a town that sets out with so few, and still has grazing at the end, has reached the pasture.
-  claim if hay_store < 8 and not result.ran_out() {
-    result.days[day_count - 1].dusk().spots.any(spot => spot.x >= pasture)
+  // So a town that sets out with so few, and whose hay lasts, has reached the pasture.
+  claim if hay_store < 8 and result.days[result.days.size - 1].hay >= 0 {
+    reached_pasture(result.days)
   }
 
   claim if habit == :stay { result.ran_out() }
@@ -168,7 +179,7 @@ pub fn travel(season: Season, habit: Habit, hay_store: Bales = usual_hay) -> Jou
     suppers = supper.suppers(season.friendships, dusk, forecast.weather)
     nights.push(suppers)
     has_walked = has_walked or walk.has_walked(dawn, hours)
-    is_grazed_bare = number == day_count - 1 and not has_walked
+    is_grazed_bare = number == day_count - 1 and (is_short(dusk) or not has_walked)
     days.push(Day { weather: forecast.weather, hours, suppers, hay, is_grazed_bare })
     if hay < 0 { break }
     dawn = dusk

@@ -1,6 +1,6 @@
 import ./entry
 import ./habit { Aim, Outlook }
-import ./samples { sample_season }
+import ./samples { sample_season, wayward_season }
 
 test "a town that stands still runs out within four nights, wherever it starts" (seed: u32) {
   journey = travel(sample_season(seed), :stay)
@@ -23,7 +23,10 @@ test "each tortoise behind the frost eats a bale, and the journey ends when they
     expect day.hay == hay
   }
 
-  expect journey.ran_out() == (hay < 0 or steps_taken(sample_season(seed), journey) == 0)
+  is_short = journey.days[journey.days.size - 1].dusk().spots.all(spot => spot.x < 1300)
+  expect journey.ran_out()
+    == (hay < 0 or is_short or steps_taken(sample_season(seed), journey) == 0)
+  expect journey.days.any(day => day.fell_short()) == (hay >= 0 and is_short)
   expect hay < 0 or journey.days.size == 12
 }
 
@@ -45,10 +48,18 @@ test "with hay to spare, a town that stands still runs out on the twelfth night"
   expect days.find_where(day => day.ran_out()) == 11 and days[11].hay > 0
 }
 
-test "but hay saves a town that walks at all, even if it stops short of the pasture" {
+test "so does one that walks, but stops short of the pasture" {
   dawdler = entry.read("Dawdle\nif bakery and frost within 100 and morning: march\nrest", [])
   journey = travel(sample_season(1), :entered(dawdler), 99)
-  expect not journey.ran_out() and journey.days[11].dusk().spots.all(spot => spot.x < pasture)
+  expect journey.days.find_where(day => day.ran_out()) == 11 and journey.days[11].fell_short()
+  expect journey.days[11].dusk().spots.all(spot => spot.x < pasture)
+}
+
+test "and so does one that stands still, even if whims carry it into the pasture" {
+  journey = travel(wayward_season(), :entered(entry.read("Sit tight\nrest", [])), 99)
+  expect journey.days.find_where(day => day.ran_out()) == 11 and journey.days[11].hay > 0
+  expect journey.days[11].dusk().spots.any(spot => spot.x >= pasture)
+  expect not journey.days[11].fell_short()
 }
 
 test "more hay never ends a journey sooner, and changes nothing but the hay" (

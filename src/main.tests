@@ -290,3 +290,15 @@ test "any other mistake is reported before a picture that would replace a habit"
 test "a town that dawdles loses, though it has more suppers and hay to spare" with scenarios {
   expect_printed("--seed 0 --hay 99 --habit barely.txt --watch Barely --watch bread", "barely.txt")
 }
+
+test "one house in the pasture is enough, and with none the note says so if the hay lasted"
+    with scenarios {
+  (args, file) = each(
+    ("--seed 21 --hay 15 --watch slowest --watch middle", "one-in-pasture.txt"),
+    ("--seed 3 --hay 99 --watch nice", "stay-hay-99.txt"),
+    ("--seed 56 --hay 15 --watch slowest --watch miss", "short-on-last-bale.txt"),
+    ("--seed 56 --hay 14 --watch slowest --watch miss", "short-of-both.txt"),
+  )
+
+  expect_printed(args, file)
+}

@@ -136,7 +136,7 @@ fn about(sighting: Sighting) -> (Topic, List<town.Resident>) {
     :nobody_alone => (:nobody_alone, [])
     :took_lead(_, _) => (:took_lead, [])
     :ate_hay(_, _) => (:ate_hay, [])
-    :ran_out => (:ran_out, [])
+    :ran_out | :fell_short => (:ran_out, [])
     :tally(_) => (:tally, [])
   }
 }

@@ -6,8 +6,9 @@ test "any match gets a true note for each day, and running out is never passed o
   seed: u32,
   blue: Habit,
   red: Habit,
+  hay: journey.Bales,
 ) {
-  game = contest.play(sample_season(seed), blue, red)
+  game = contest.play(sample_season(seed), blue, red, each(6, hay))
   book = write(game)
   expect book.notes.map(note => Int(note.day)) == List.filled_by(game.length(), day => day)
   for note in book.notes {
@@ -16,16 +17,19 @@ test "any match gets a true note for each day, and running out is never passed o
   }
 
   for side in Side.all {
-    journey = game.journey(side)
-    if journey.ran_out() {
-      expect book.notes[journey.days.size - 1].sighting == :ran_out
+    trip = game.journey(side)
+    if trip.ran_out() {
+      note = book.notes[trip.days.size - 1]
+      night = game.journey(note.side).days[note.day]
+      is_short = night.hay >= 0 and night.dusk().spots.all(spot => spot.x < 1300)
+      expect note.sighting == if is_short { Sighting.fell_short } else { Sighting.ran_out }
     }
   }
 }
 
 test "a town that stood still is noted as running out, though it has hay left" {
   game = contest.play(sample_season(1), :middle, :stay, 99)
-  expect write(game).notes[11] == Note { day: 11, side: :red, sighting: :ran_out }
+  expect write(game).notes[11] == Note { day: 11, side: :red, sighting: :fell_short }
   expect scene(game, :blue, 11).rival_ran_out and not scene(game, :blue, 10).rival_ran_out
 }
 
@@ -154,6 +158,7 @@ test "once she's partial, she prefers her favourite's good news and its rival's 
     :rained_off(pair),
     :ate_hay(1, 5),
     :ran_out,
+    :fell_short,
   ]
 
   for sighting in good + bad {

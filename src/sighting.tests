@@ -158,9 +158,19 @@ test "hay and its end" {
   expect said([Day { ..behind, hay: 0 }], "Frost")
     == ["Frost caught one house. Hay left: no bales."]
   expect said([Day { ..behind, hay: 0 }], "run out") == []
-  expect said([Day { ..behind, is_grazed_bare: true }], "run out") == ["The grazing has run out."]
   expect said([Day { ..behind, hay: -1 }], "Frost") == []
   expect said([Day { ..behind, hay: -1 }], "run out") == ["The grazing has run out."]
+}
+
+test "a town that runs out with hay that has lasted is told why, if no house is in the pasture" {
+  (x, hay, words) = each(
+    (1299, 18, "No house is in the pasture, so the grazing has run out."),
+    (1299, 0, "No house is in the pasture, so the grazing has run out."),
+    (1299, -1, "The grazing has run out."),
+    (1300, 18, "The grazing has run out."),
+  )
+
+  expect said([Day { ..day_at(bakery_at(x, 0)), hay, is_grazed_bare: true }], "run out") == [words]
 }
 
 test "the hay left is in words up to twelve, and then in figures" {

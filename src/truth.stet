@@ -52,7 +52,11 @@ pub spec fn is_fact(sighting: Sighting, scene: Scene) -> Bool {
       and suppers_shared(days, last) < scene.rival_score_before
       and not (days.any(day => day.hay < 0 or day.is_grazed_bare) or scene.rival_ran_out)
     :ate_hay(bales, left) => bales == caught(today.hours[7].plan, last) and left == today.hay >= 0
-    :ran_out => today.hay < 0 or today.is_grazed_bare
+    :ran_out =>
+      today.hay < 0 or (today.is_grazed_bare and any who: Resident { bed(today, who).x >= 1300 })
+    :fell_short => today.hay >= 0
+      and today.is_grazed_bare
+      and every who: Resident { bed(today, who).x < 1300 }
     :tally(suppers) => suppers == today.suppers.size
   }
 }

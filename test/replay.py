@@ -78,10 +78,11 @@ class Town:
         ]
         is_stamped = "out of grazing" in sheet.itertext()
 
-        # The picture can't show which steps were whims, but none lasts beyond the fifth hour.
-        may_be_whims = self.stood_still(from_hour=5) and not self.in_pasture(DAYS - 1)
-        stood_still = self.stood_still(from_hour=0) or (may_be_whims and is_stamped)
-        self.is_out = self.hay(self.days - 1) < 0 or stood_still
+        # The picture can't show which steps were whims, but in these seasons none gets a town that
+        # stands still as far as the pasture.
+        has_hay_lasted = self.hay(self.days - 1) >= 0
+        self.fell_short = has_hay_lasted and not self.in_pasture(DAYS - 1)
+        self.is_out = not has_hay_lasted or self.fell_short
         assert self.hay(self.days - 2) >= 0 and (self.is_out or self.days == DAYS)
         assert self.is_out == is_stamped
         for day, night in enumerate(nights):
@@ -102,10 +103,6 @@ class Town:
     def steps(self, who, day):
         """Where each hour began and ended."""
         return [(self.spot(who, day, hour), self.spot(who, day, hour + 1)) for hour in range(HOURS)]
-
-    def stood_still(self, from_hour):
-        return self.days == DAYS and all(start == end for who in self.houses for day in range(DAYS)
-                                         for start, end in self.steps(who, day)[from_hour:])
 
     def hours_in(self, ground, who, day):
         return sum(all(math.dist(middle, spot) <= radius for spot in step)
@@ -196,7 +193,9 @@ def is_true(fact, day, town, rival):
     if left := says(r"Frost caught {n} houses?, hay left: (\d+) bales"):
         return numbers == [town.caught(day)] and int(left[1]) == town.hay(day) > 12
     if says("The grazing has run out"):
-        return town.is_out_by(day)
+        return town.is_out_by(day) and not town.fell_short
+    if says("No house is in the pasture, so the grazing has run out"):
+        return day == DAYS - 1 and town.fell_short
     if says("I counted {n} suppers?"):
         return numbers == [len(town.suppers[day])]
     return False
