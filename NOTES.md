@@ -69,7 +69,9 @@ None.
   night that any of its own town is, whichever town got there first.
 - "Nobody in the town ate alone" is about one town. Once either town has run out, no note says "Into
   the lead". A house that's told to `wait for` another has waited for it, even if the other is ahead.
-- From the night that a town runs out, its sheet says "out of grazing".
+- From the night that a town runs out, its sheet says "out of grazing", or "short of the pasture" if
+  its hay has lasted and no house is there. The words are at the foot of the sheet, or near its head
+  if the houses leave no room, and never cover a house's label.
 - The margin's standings show every habit, with the times that it ran out under "out". A name that's
   too wide for its place on the page is written smaller, and a pile of more than two accents on one
   letter is cut off at the edge of its line.

@@ -49,7 +49,7 @@ number left beside it.
 No amount of hay saves a town that dawdles. If it has no house in the winter pasture on the twelfth
 night, it runs out of grazing then, even with bales to spare. One house there is enough. If the hay
 had lasted, even to the last bale, the town's note is "No house is in the pasture, so the grazing has
-run out."
+run out." Its sheet then says "short of the pasture" in place of "out of grazing".
 
 Nor does hay save a town that stands still. If none of its houses has moved by the twelfth night,
 except on a tortoise's whim, it runs out then, wherever they are.
@@ -178,5 +178,5 @@ printed or drawn.
 - test/paths.py names a habit's file and the picture by many paths and links, on a real disk.
 
 No test looks at how the page renders in a browser, at whether one thing hides another (but for
-names, the number of bales, and the words "out of grazing"), or at the other shapes and colours in
-src/art.svg.
+names, the number of bales, and the words on a sheet whose town has run out), or at the other shapes
+and colours in src/art.svg.

@@ -19,6 +19,9 @@ const view_middle = 110
 // How much is shown beyond the outermost houses.
 const border = 60
 
+// A house and its label go no further than this to the east, west or south of where it stands.
+const house_reach = 35
+
 // A house that has got this far east has reached the valley's end.
 const near_end = town.valley_length - 10
 
@@ -81,21 +84,31 @@ fn frame(spots: [Spot]) -> List<Int> {
   [(west + east - across) / 2, view_middle - down / 2, across, down]
 }
 
-// Goes along the foot of the sheet, wherever that's furthest from the houses. It's the same size on
-// the page however much of the valley is in view.
 fn out_of_grazing(game: Match, side: Side) -> Html {
   trip = game.journey(side)
   if not trip.ran_out() { return "" }
   night = trip.days.size - 1
-  [left, top, across, down] = days_frame(game, side, night) else panic("it's a viewBox")
-  y = top + down * 19 / 20
-  choices = List.filled_by(9, tenth => left + across * (tenth + 1) / 10)
-  x = choices.max_by(choice => clearance(trip.days[night].dusk(), choice, y))
-    else panic("there are nine choices")
-  words: Html = """
-    <text class="stamp" x="{x}" y="{y}" font-size="{19 * across / view_width}">out of grazing</text>
-    """
-  timeline.shown(lamps_lit(night), none, words, 400)
+  words = if trip.days[night].fell_short() { "short of the pasture" } else { "out of grazing" }
+  text = stamp(words, trip.days[night].dusk(), days_frame(game, side, night))
+  timeline.shown(lamps_lit(night), none, text, 400)
+}
+
+// Goes along the foot of the sheet, wherever that's furthest from the houses. If they leave no room
+// there, it goes along the valley's north side, which is above all their labels. It's the same size
+// on the page however much of the valley is in view.
+fn stamp(words: Str, plan: town.StreetPlan, view: [Int]) -> Html {
+  [left, top, across, down] = view else panic("it's a viewBox")
+  size = 19 * across / view_width
+  half = (3 * size * words.size).ceil_div(10)  // Its letters average under 0.6 of its size.
+  on_sheet = List
+    .filled_by(9, tenth => left + across * (tenth + 1) / 10)
+    .filter(x => left < x - half and x + half < left + across)
+  foot = top + down * 19 / 20
+  in_the_way = plan.spots.filter(spot => spot.y + house_reach >= foot - size)
+  gaps = on_sheet.filter(x => in_the_way.all(spot => (spot.x - x).abs() > half + house_reach))
+  (choices, y) = if gaps.is_empty() { (on_sheet, 0) } else { (gaps, foot) }
+  x = choices.max_by(choice => clearance(plan, choice, y)) else panic("it fits in the middle")
+  "<text class=\"stamp\" x=\"{x}\" y=\"{y}\" font-size=\"{size}\">{words}</text>"
 }
 
 // The square of the distance to the nearest house.

@@ -1,7 +1,10 @@
-import ./habit { Habit }
-import ./samples { sample_season }
+import arrays
+import ./fixed { array_of }
+import ./habit { Entrant, Habit }
+import ./rule { Rule }
+import ./samples { sample_season, wayward_season }
 import ./season { Weather }
-import ./viewer { Mark, page_of, sheet_of }
+import ./viewer { Mark, Picture, page_of, sheet_of }
 
 test "the frame shows every house whole, however scattered the town" (plan: town.StreetPlan) {
   view = frame(plan.spots)
@@ -118,23 +121,63 @@ test "from the night that a town runs out, and only then, its sheet says so, cle
     marks = picture.at(moment)
     for side in Side.all {
       drawn = marks.filter(mark => mark.section == "{side}-sheet")
-      stamps = drawn.filter(mark => mark.text == "out of grazing")
-      expect stamps.size == game.journey(side).days
-        .first_items(nights)
-        .count(day => day.hay < 0 or day.is_grazed_bare)
+      stamps = drawn.filter(mark => mark.get("class") == "stamp")
+      expect stamps.map(stamp => stamp.text)
+        == game.journey(side).days.first_items(nights).filter_map(day => stamp_for(day))
+      houses = places(drawn.filter(mark => mark.get("data-house") != ""))
       for stamp in stamps {
         expect stamp.opacity == 100 and viewer.pencil(stamp.style.fill()) == side
-        size = stamp.number("font-size")
-        (half, tall) = (stamp.text_width(size) / 2.0, size.to_int() else panic("it's whole"))
-        [left, top, across, down] = sheet_of(marks, side).points else panic("it has a viewBox")
-        expect F64(left) < F64(stamp.x) - half and F64(stamp.x) + half < F64(left + across)
-        expect top < stamp.y - tall and stamp.y + tall / 2 < top + down
-        for house in drawn.filter(mark => mark.get("data-house") != "") {
-          expect F64(house.x - stamp.x).abs() > half + 35.0 or house.y + 35 < stamp.y - tall
-        }
+        expect_clear(stamp, sheet_of(marks, side).points, houses)
       }
     }
   }
+}
+
+fn stamp_for(day: journey.Day) -> Str? {
+  if day.hay < 0 { return "out of grazing" }
+  if not day.is_grazed_bare { return none }
+  if day.dusk().spots.any(spot => spot.x >= 1300) {
+    "out of grazing"
+  } else {
+    "short of the pasture"
+  }
+}
+
+// It's all on the sheet. Each house is beside it or above it, or else that house's label, which is
+// from 18 to 35 paces to the south, is below it.
+fn expect_clear(stamp: Mark, view: [Int], houses: [(Int, Int)]) {
+  size = stamp.number("font-size")
+  (half, tall) = (stamp.text_width(size) / 2.0, size.to_int() else panic("it's whole"))
+  [left, top, across, down] = view else panic("it's a viewBox")
+  expect F64(left) < F64(stamp.x) - half and F64(stamp.x) + half < F64(left + across)
+  expect top < stamp.y - tall and stamp.y + tall / 2 < top + down
+  for (x, y) in houses {
+    expect F64(x - stamp.x).abs() > half + 35.0
+      or y + 35 < stamp.y - tall
+      or stamp.y + tall / 2 < y + 18
+  }
+}
+
+test "those words cover no label, however the town stands, even all along the foot of the sheet" (
+  scattered: town.StreetPlan,
+) {
+  plan = each(
+    scattered,
+    town.StreetPlan { spots: arrays.map(scattered.spots, spot => Spot { ..spot, x: spot.x / 3 }) },
+    town.StreetPlan { spots: array_of(house => Spot { x: 100 * house, y: 230 }) },
+    town.StreetPlan { spots: array_of(house => Spot { x: 100 * house, y: 230 * (house % 2) }) },
+  )
+
+  view = frame(plan.spots)
+  picture = Picture(stamp(each("out of grazing", "short of the pasture"), plan, view).text())
+  expect_clear(picture.at(none)[0], view, plan.spots.map(spot => (Int(spot.x), Int(spot.y))))
+}
+
+test "a town that whims have carried into the pasture isn't said to be short of it" {
+  sitter = Entrant { name: "Sit tight", rules: [Rule { action: :rest }] }
+  picture = page_of(contest.play(wayward_season(), :entered(sitter), :stay, 99))
+  stamps = picture.at(none).filter(mark => mark.get("class") == "stamp")
+  expect stamps.map(stamp => stamp.text) == ["out of grazing", "short of the pasture"]
 }
 
 test "a last night of rain is still rainy while it lingers, and in the still picture" {

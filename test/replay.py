@@ -76,7 +76,6 @@ class Town:
             {pair for pair in friendships if self.gap(pair, day) <= reach(pair, weather[day])}
             for day in range(self.days)
         ]
-        is_stamped = "out of grazing" in sheet.itertext()
 
         # The picture can't show which steps were whims, but in these seasons none gets a town that
         # stands still as far as the pasture.
@@ -84,7 +83,8 @@ class Town:
         self.fell_short = has_hay_lasted and not self.in_pasture(DAYS - 1)
         self.is_out = not has_hay_lasted or self.fell_short
         assert self.hay(self.days - 2) >= 0 and (self.is_out or self.days == DAYS)
-        assert self.is_out == is_stamped
+        stamps = [text.text for text in sheet.findall(".//*[@class='stamp']")]
+        assert stamps == ["short of the pasture" if self.fell_short else "out of grazing"] * self.is_out
         for day, night in enumerate(nights):
             self.check_trails(day, night)
             left, top, width, height = value_at(sheet[0], time_of(day, HOURS))
