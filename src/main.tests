@@ -49,6 +49,7 @@ fn write_habits() {
     "Nearly right\n\n# The next line has a slip.\nif fog: follow baker\ngather\n",
   )
   write_file("again.txt", "# A second try.\nSOCIABLE, within reason\ngather\n")
+  write_file("herder.txt", "#1 herder\nfollow missed\n")
   write_file("no name.txt", "# To do.\n")
   write_file("latin.txt", [u8(0xe9)])
 }
@@ -203,6 +204,11 @@ test "a habit that can't be entered is refused, with where and why" with scenari
     ("sociable.txt --habit again.txt", 2, "again.txt:2: there's already a habit called “Sociable"),
     ("sit.txt --habit sit.txt", 2, "sit.txt:1: there's already"),
     ("'no name.txt'", 2, "no name.txt: the habit has no name"),
+    (
+      "herder.txt",
+      2,
+      "herder.txt:2: this is a rule, but the name must come first, and can't begin",
+    ),
     ("lost.txt", 1, "lost.txt"),
     ("mine", 1, "mine"),
     ("latin.txt", 1, "latin.txt"),
