@@ -76,6 +76,26 @@ test "any rules can be written down, and read back the same" (rules: List<Rule>)
   expect entered(lines.join("\n")) == :entered(Entrant { name: "Mine", rules })
 }
 
+test "no rule is ever taken for a name, however long it is or however it's spaced" (
+  first: Rule,
+  others: List<Rule>,
+) {
+  (above, line) = each(("", 1), ("\u{feff}", 1), ("#1 herder\n\n", 3))
+  rules = ([first] + others).map(rule => rule.written().replace(" ", each(" ", "  ", "\t")))
+  _ = read(above + rules.join("\n"), regulars) catch mistake {
+    expect mistake.line == line
+    expect mistake.reason.contains("the name must come first, and can't begin with #")
+    return
+  }
+
+  panic("it was accepted")
+}
+
+test "a name may look like a rule, so long as it isn't one" {
+  name = each("Follow missed", "follow the leader", "Rest", "march on", "if only", "if fog: dance")
+  expect read("{name}\ngather", regulars) == Entrant { name, rules: [Rule { action: :gather }] }
+}
+
 test "blank lines, comments and spaces are ignored, except for those inside the name" {
   text = "\u{feff}# Mine\r\n\r\n \tTea  & #2: if \r\n  # rest\n if  fog :follow post  office\t\n \n"
   conditions = [Condition { fact: :weather(:fog) }]
