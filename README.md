@@ -63,6 +63,9 @@ Write it in a text file, and give that to `--habit`. You can enter up to three.
     follow missed
 
 The first line is the name: at most 29 printable characters, and no other habit's, ignoring case.
+It can't begin with `#`, and it can't be a valid rule, since that's what a file with no name looks
+like. So `follow missed` is refused, but `Follow missed` and `follow the leader` are good names.
+
 Each later line is a rule, either `ACTION` or `if CONDITIONS: ACTION`. Conditions are joined by `and`,
 and each may begin with `not`, as in `if rain and not frost within 150: rest`. Blank lines, lines that
 begin with `#`, and spaces at a line's ends are ignored.
@@ -169,7 +172,7 @@ printed or drawn.
   The width of text is estimated.
 - A name has to stop short of whatever comes next on its line. That goes by the widths of Liberation
   Serif's letters, or for other characters by the width that the page tells the viewer to keep to.
-- Twenty-one runs' printed output is compared word for word with src/printed/.
+- Twenty-two runs' printed output is compared word for word with src/printed/.
 - test/replay.py runs the built program, and referees the match again from the saved SVG alone,
   including each note, which has to match a known wording in full, as far as the picture shows it:
   it can't show whom a house steered by or waited for. It also adds up the standings again from the

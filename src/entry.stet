@@ -28,6 +28,10 @@ pub fn read(text: Str, others: [Habit]) -> Entrant {
 }
 
 fn read_name(line: Str, others: [Habit]) -> Name {
+  if is_rule(line) {
+    fail Slip { reason: "this is a rule, but the name must come first, and can't begin with #" }
+  }
+
   name = Name.of(line)
     else fail Slip { reason: "a name has at most {longest_name} characters, all of them printable" }
   if others.first_where(other => other.is_called(name)) is some(other) {
@@ -35,6 +39,11 @@ fn read_name(line: Str, others: [Habit]) -> Name {
   }
 
   name
+}
+
+fn is_rule(line: Str) -> Bool {
+  _ = read_rule(line) catch _ { return false }
+  true
 }
 
 fn read_rule(line: Str) -> Rule {

@@ -81,7 +81,8 @@ test "no rule is ever taken for a name, however long it is or however it's space
   others: List<Rule>,
 ) {
   (above, line) = each(("", 1), ("\u{feff}", 1), ("#1 herder\n\n", 3))
-  rules = ([first] + others).map(rule => rule.written().replace(" ", each(" ", "  ", "\t")))
+  space = each(" ", "  ", "\t")
+  rules = ([first] + others).map(rule => rule.written().replace(" ", space))
   _ = read(above + rules.join("\n"), regulars) catch mistake {
     expect mistake.line == line
     expect mistake.reason.contains("the name must come first, and can't begin with #")

@@ -49,6 +49,7 @@ fn write_habits() {
     "Nearly right\n\n# The next line has a slip.\nif fog: follow baker\ngather\n",
   )
   write_file("again.txt", "# A second try.\nSOCIABLE, within reason\ngather\n")
+  write_file("keep.txt", "Follow missed\nif frost within 60: march\nfollow missed\n")
   write_file("herder.txt", "#1 herder\nfollow missed\n")
   write_file("no name.txt", "# To do.\n")
   write_file("latin.txt", [u8(0xe9)])
@@ -192,6 +193,7 @@ test "entrants play after the regulars, and the last is watched unless others ar
   (args, file) = each(
     ("--habit sociable.txt", "sociable.txt"),
     ("--seed 7 --habit sit.txt", "sit-tight.txt"),
+    ("--habit keep.txt --out keep.svg", "keep.txt"),
     ("-s 20 {three} --watch 'TEA &' --watch bread -o ten.svg", "ten-habits.txt"),
   )
 
