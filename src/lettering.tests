@@ -1,32 +1,11 @@
 import ./contest
+import ./fonts { Font }
 import ./habit { Entrant, Habit, Name, regulars }
 import ./league { Standing }
 import ./notebook
 import ./page
 import ./samples { sample_season }
-import ./viewer { Mark, Picture }
-
-// The widths of ASCII from the space on, in hundredths of an em, from Liberation Serif Italic.
-const measured = """
-  25 33 42 50 50 83 78 21 33 33 50 67 25 33 25 28 50 50 50 50 50 50 50 50 50 50 33 33 67 67 67 50
-  92 61 61 67 72 61 61 72 72 33 44 67 56 83 67 72 61 72 61 50 56 72 61 83 61 56 56 39 28 39 42 50
-  33 50 50 44 50 44 28 50 50 28 28 44 28 72 50 50 50 50 39 39 28 50 44 67 44 44 39 40 27 40 54
-  """
-
-// How wide a text is drawn. A character that wasn't measured is taken to be as wide as any can be.
-fn drawn_width(mark: Mark, size: F64) -> F64 {
-  if mark.get("textlength") != "" {
-    expect mark.get("lengthadjust") == "spacingAndGlyphs"
-    return mark.number("textlength")
-  }
-
-  widths = measured.words().filter_map(word => word.to_int())
-  hundredths = mark.text.char_list().sum(char => {
-    if char is '“' | '”' { 56 } else { widths.get(Int(char) - 32) else 1000 }
-  })
-
-  size * F64(hundredths) / 100.0
-}
+import ./viewer { Picture }
 
 // On a page where this habit wins, its name is in its heading, the verdict and the standings.
 fn expect_to_fit(habit: Habit) {
@@ -42,7 +21,7 @@ fn expect_to_fit(habit: Habit) {
   // What comes next on each line: her first endearment, the margin's rule and the number of wins.
   wins = texts.first_where(mark => mark.y == row.y and mark.x > row.x) else panic("it has numbers")
   for (mark, next) in [(heading, 36 + 320), (verdict, 1000), (row, wins.x - 10)] {
-    expect F64(mark.x) + drawn_width(mark, mark.number("font-size")) + 4.0 <= F64(next)
+    expect F64(mark.x) + Font.liberation.width(mark) + 4.0 <= F64(next)
     expect mark.number("font-size") >= 7.0
   }
 }

@@ -1,5 +1,6 @@
 // These tests run the real main on a simulated machine.
 import server/scenarios { CommandResult, read_file, run_command, write_file }
+import ./fonts { Font }
 import ./timeline { dawn }
 import ./viewer { Picture, sheet_of }
 
@@ -309,4 +310,15 @@ test "one house in the pasture is enough, and with none the note says so if the 
   )
 
   expect_printed(args, file)
+}
+
+test "in DejaVu Serif, the usual page's standings, endearments and notes have room" with scenarios {
+  with_tool(() => {
+    picture = saved_picture("")
+    texts = picture.at(none).filter(mark => mark.tag.name == "text")
+    word = each("Follow last night's neighbour", "out", "(rather dear)", "Day three.", "Day seven.")
+    at = texts.find_where(mark => mark.text.starts_with(word)) else panic("it's on the page")
+    extent = Font.dejavu.extent(texts[at])
+    expect extent.right < 1440.0 and not extent.touches(Font.dejavu.extent(texts[at + 1]))
+  })
 }

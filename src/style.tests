@@ -17,7 +17,8 @@ pub fn Stylesheet.new(css: Str) -> Stylesheet {
   Stylesheet { rules: rules.sorted_by(rule => rule.selector.starts_with(".")) }
 }
 
-// Each property that decides whether an element can be seen, and in what colour.
+// Each property that decides whether an element can be seen, in what colour, and where its text
+// goes.
 table Property   | css: Str           | initial: Str | is_inherited: Bool {
   color          | "color"            | "black"      | true
   fill           | "fill"             | "black"      | true
@@ -29,6 +30,8 @@ table Property   | css: Str           | initial: Str | is_inherited: Bool {
   dashes         | "stroke-dasharray" | "none"       | true
   visibility     | "visibility"       | "visible"    | true
   display        | "display"          | "inline"     | false
+  font_size      | "font-size"        | "16"         | true
+  text_anchor    | "text-anchor"      | "start"      | true
   opacity        | "opacity"          | "1"          | false
 }
 
@@ -67,6 +70,18 @@ fn Style.number(self, property: Property) -> F64 { length(@get(property)) }
 
 fn length(text: Str) -> F64 {
   text.trim_suffix("px").to_float() else panic("it's a number")
+}
+
+pub fn Style.font_size(self) -> F64 { @number(:font_size) }
+
+// How much of a text comes before its x, from 0 to 1.
+pub fn Style.anchor(self) -> F64 {
+  match @get(:text_anchor) {
+    "start" => 0.0
+    "middle" => 0.5
+    "end" => 1.0
+    else => panic("it's an anchor")
+  }
 }
 
 // The element's own, apart from any animation and from that of the groups around it.
