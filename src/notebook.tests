@@ -1,6 +1,9 @@
+import ./fonts { expect_uncrowded }
 import ./habit { Habit }
 import ./league
+import ./page
 import ./samples { sample_season }
+import ./viewer { Picture }
 
 test "any match gets a true note for each day, and running out is never passed over" (
   seed: u32,
@@ -170,4 +173,27 @@ test "once she's partial, she prefers her favourite's good news and its rival's 
 
     expect gains == if good.has(sighting) { [6, 0] } else { [3, 3] }
   }
+}
+
+test "twelve of her longest notes fit on the page, below the standings of ten habits" {
+  pair = town.Friendship(:astronomer, :lighthouse)
+  sighting = each<Sighting>(
+    :arrived(:astronomer),
+    :reunion(pair, 11),
+    :streak(pair, 12),
+    :near_miss(pair, 3),
+    :first_supper(pair),
+    :strayed(:post, :south),
+    :fell_short,
+  )
+
+  side = each(Side.all)
+  book = Notebook {
+    favourite: :blue,
+    notes: List.filled_by(12, day => Note { day, side, sighting }),
+  }
+
+  game = contest.play(sample_season(1), :slowest, :middle)
+  rows = league.standings(List.filled(10, Habit.slowest), [game])
+  expect_uncrowded(Picture(page.draw(game, book, rows, 0)), none)
 }

@@ -1,4 +1,7 @@
-import ./habit { Habit, regulars }
+import ./fonts { expect_uncrowded }
+import ./habit { Entrant, Habit, regulars }
+import ./journey { Bales }
+import ./league { Standing }
 import ./samples { sample_season }
 import ./timeline { dawn, loop_ms }
 import ./viewer { Mark, Picture, page_of }
@@ -57,4 +60,23 @@ test "every shape and paint that the page names is there, once" (seed: u32) {
   for link in picture.attributes("href") + paints {
     expect ids.has(link.trim_prefix("url(").trim_prefix("#").trim_suffix(")"))
   }
+}
+
+test "no writing outside the sheets touches any other or leaves the page, on any night" (
+  seed: u32,
+  blue: Habit,
+  red: Habit,
+  hay: Bales,
+) {
+  widest =
+    ["W", "M", "亀"].map(letter => Habit.entered(Entrant { name: letter.repeat(29), rules: [] }))
+  (habits, one, other) = each((regulars[..], blue, red), (regulars[..] + widest, widest[0], red))
+  game = contest.play(sample_season(seed), one, other, hay)
+
+  // No habit can have bigger numbers than these.
+  rows =
+    habits.map(habit => Standing { habit, won: 9, drew: 9, lost: 9, ran_out: 9, suppers: 1404 })
+  picture = Picture(draw(game, notebook.write(game), rows, u64.max_value()))
+  expect_uncrowded(picture, none)
+  for day in 0..game.length() { expect_uncrowded(picture, dawn(day + 1) - 1) }
 }
