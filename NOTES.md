@@ -26,6 +26,8 @@ None.
     would have walked with less.
 14. The hay that a sheet shows, or a note gives, is what that town has left that night.
 15. No run changes a habit's file that it was given.
+16. In the fonts that README.md names, nothing written outside the sheets touches other writing or
+    leaves the page.
 
 ## Other rules
 - A resident may share several suppers in a night. Each pair of friends within walking distance
@@ -75,6 +77,7 @@ None.
 - The margin's standings show every habit, with the times that it ran out under "out". A name that's
   too wide for its place on the page is written smaller, and a pile of more than two accents on one
   letter is cut off at the edge of its line.
+- The notes are all one size, which is smaller when they wouldn't otherwise fit below the standings.
 - The last night lingers just as it was, with its lanterns and any rain, fog or snow.
 - The picture is only for a file, and the results always go to standard output.
 - The picture replaces any file of its name, except a habit's, for which a hard link counts as the

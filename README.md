@@ -16,6 +16,9 @@ than she thinks.
 Open the picture in a browser. It plays for 82 seconds, and then starts again. A viewer that can't
 animate shows the last night. The same seed always gives the same page.
 
+The page is written in Georgia, Liberation Serif, Times New Roman or DejaVu Serif, whichever the
+browser finds first, and its layout allows for each of them. In any other font, writing may collide.
+
 The picture can't go down a pipe. It's only for a file, and the results always go to standard
 output. `--out` refuses `-` and named pipes, and `/dev/stdout` would mix the two.
 
@@ -170,8 +173,10 @@ printed or drawn.
 - The wall at the valley's end has to cross the sheet, with its whole label in view, whenever a house
   has reached it. The tortoises are measured from their drawings, and have to stop just short of it.
   The width of text is estimated.
-- A name has to stop short of whatever comes next on its line. That goes by the widths of Liberation
-  Serif's letters, or for other characters by the width that the page tells the viewer to keep to.
+- No writing outside the sheets may touch any other or leave the page, even with ten habits, the widest
+  names and the longest notes. That goes by the widths of Liberation Serif's and DejaVu Serif's letters
+  (src/fonts.tests), or for other characters by the width that the page tells the viewer to keep to.
+  Times New Roman has Liberation Serif's widths. Georgia's are only estimated.
 - Twenty-two runs' printed output is compared word for word with src/printed/.
 - test/replay.py runs the built program, and referees the match again from the saved SVG alone,
   including each note, which has to match a known wording in full, as far as the picture shows it:
@@ -181,5 +186,5 @@ printed or drawn.
 - test/paths.py names a habit's file and the picture by many paths and links, on a real disk.
 
 No test looks at how the page renders in a browser, at whether one thing hides another (but for
-names, the number of bales, and the words on a sheet whose town has run out), or at the other shapes
-and colours in src/art.svg.
+the writing outside the sheets, and the words on a sheet whose town has run out), or at the other
+shapes and colours in src/art.svg.

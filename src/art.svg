@@ -1,5 +1,5 @@
 <style>
-  text { font-family: Georgia, 'Liberation Serif', 'Times New Roman', serif; font-style: italic; fill: currentColor; stroke: none }
+  text { font-family: Georgia, 'Liberation Serif', 'Times New Roman', 'DejaVu Serif', serif; font-style: italic; text-rendering: geometricPrecision; fill: currentColor; stroke: none }
   .blue { color: #2f5a96 }
   .red { color: #ab3f35 }
   .faint { color: #7d776b }

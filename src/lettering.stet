@@ -1,5 +1,4 @@
-// Fits a line that has a habit's name in it to its place on the page. SVG can't measure text, so
-// its width is estimated.
+// Fits writing to its place on the page. SVG can't measure text, so its width is estimated.
 import markup
 import unicode
 
@@ -11,7 +10,7 @@ pub fn Line.draw(self) -> Html { @draw_as("{@words}") }
 // `content` has the same words, but may put some in another colour.
 pub fn Line.draw_as(self, content: Html, id: Str? = none) -> Html {
   // Marks on their own have no width, but something is drawn for them.
-  ems = F64(max(@words.char_list().sum(char => width_of(char)), 100)) / 100.0
+  ems = F64(max(width(@words), 100)) / 100.0
   size = min(F64(@size), (10.0 * F64(@room) / ems).floor() / 10.0)
 
   // Any font might supply an unfamiliar character, so then the viewer is told the line's width.
@@ -30,23 +29,28 @@ fn has_pile_of_accents(words: Str) -> Bool {
 
 // An inner <svg> shows nothing outside its own box.
 fn Line.trimmed(self, text: Html) -> Html {
-  (top, width, height) = (@y - @size, @room + 8, @size * 4 / 3)
+  (top, across, down) = (@y - @size, @room + 8, @size * 4 / 3)
   """
-    <svg x="-4" y="{top}" width="{width}" height="{height}" viewBox="-4 {top} {width} {height}">{text}</svg>
+    <svg x="-4" y="{top}" width="{across}" height="{down}" viewBox="-4 {top} {across} {down}">{text}</svg>
     """
 }
 
-// In hundredths of the font's size. For ASCII, it's enough for the widest of the page's fonts.
+// No less than these words take in any font that the page names, in hundredths of the font's size.
+pub fn width(words: Str) -> Int { words.char_list().sum(char => width_of(char)) }
+
+// For ASCII, it's enough for the widest of the page's fonts, which is mostly DejaVu Serif.
 fn width_of(char: Char) -> Int {
   match char {
-    ' ' | '\'' | '.' | ',' | 'i' | 'j' | 'l' => 30
-    'f' | 't' => 35
-    'c' | 'e' | 'r' | 's' | 'z' | 'I' | '!' | '(' | ')' | '-' | ':' | '“' | '”' => 48
-    'm' | 'w' => 88
-    'a'..='z' => 59
-    'D' | 'G' | 'H' | 'N' | 'O' | 'Q' | 'U' | '&' => 82
-    'M' | 'W' | '@' | '%' => 100
-    '!'..='~' => 71
+    ' ' | '\'' | '.' | ',' | 'i' | 'j' | 'l' => 32
+    'f' | 't' => 41
+    'r' | 'I' | '!' | '(' | ')' | '-' | ':' => 48
+    's' | 'z' => 53
+    'a' | 'c' | 'e' | 'k' | 'o' | 'v' | 'x' | 'y' | '“' | '”' => 61
+    'm' | 'w' => 95
+    'a'..='z' | '0'..='9' => 65
+    'D' | 'G' | 'H' | 'N' | 'O' | 'Q' | 'U' | '&' | '#' | '+' | '<' | '=' | '>' | '^' | '~' => 90
+    'M' | 'W' | '@' | '%' => 103
+    '!'..='~' => 78
     else => 52 * unicode.char_width(char)
   }
 }

@@ -20,7 +20,7 @@ fn expect_to_fit(habit: Habit) {
 
   // What comes next on each line: her first endearment, the margin's rule and the number of wins.
   wins = texts.first_where(mark => mark.y == row.y and mark.x > row.x) else panic("it has numbers")
-  for (mark, next) in [(heading, 36 + 320), (verdict, 1000), (row, wins.x - 10)] {
+  for (mark, next) in [(heading, 36 + 344), (verdict, 1000), (row, wins.x - 10)] {
     for font in Font.all { expect F64(mark.x) + font.width(mark) + 4.0 <= F64(next) }
     expect mark.number("font-size") >= 7.0
   }

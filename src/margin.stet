@@ -7,14 +7,12 @@ import ./notebook { Note, Notebook }
 import ./timeline { shown, suppertime }
 import ./town { Friendship, Resident }
 
+const width = 402
 const row_height = 21
 const notes_bottom = 846
 
 // The notes begin below the standings, which have a row for each habit.
 fn notes_top(habit_count: Int) -> Int { 115 + habit_count * row_height }
-
-// SVG doesn't wrap text. This leaves room for the widest of the page's fonts.
-const letters_per_line = 54
 
 pub fn standings(rows: [Standing], game: Match) -> Html {
   var lines = List<Html>()
@@ -26,62 +24,74 @@ pub fn standings(rows: [Standing], game: Match) -> Html {
   }
 
   """
-    <g id="standings" font-size="15">
+    <g id="standings">
     <text y="46" font-size="22">Standings</text>
     {table_row(0, "faint", "", ["W", "D", "L", "out", "suppers", "pts"])}
-    <path class="pencil" d="M0 53q190 2 386-.5" opacity=".6"/>
+    <path class="pencil" d="M0 53q190 2 {width}-.5" opacity=".6"/>
     {lines}
     </g>
     <text y="{notes_top(rows.size) - 26}" font-size="22">Observations</text>
-    <path class="pencil" d="M0 {notes_top(rows.size) - 19}q190-1.5 386 .5" opacity=".6"/>
+    <path class="pencil" d="M0 {notes_top(rows.size) - 19}q190-1.5 {width} .5" opacity=".6"/>
     """
 }
 
 fn table_row(row: Int, class: Str, title: Str, cells: [Text]) -> Html {
-  columns = [232, 251, 269, 298, 358, 384]
-  y = if row == 0 { 46 } else { 52 + row * row_height }
-  var texts: List<Html> = [Line { words: title, y, size: 15, room: 214 }.draw()]
+  columns = [248, 265, 282, 312, 373, 401]
+  (y, size) = if row == 0 { (46, 13) } else { (52 + row * row_height, 15) }
+  var texts: List<Html> = [Line { words: title, y, size, room: 230 }.draw()]
   for at, cell in cells {
     texts.push("<text x=\"{columns[at]}\" y=\"{y}\" text-anchor=\"end\">{cell}</text>")
   }
 
-  "<g class=\"{class}\">{texts}</g>\n"
+  "<g class=\"{class}\" font-size=\"{size}\">{texts}</g>\n"
 }
 
 pub fn notes(book: Notebook, habit_count: Int) -> Html {
-  wrapped = book.notes.map(note => wrap(book.words(note)))
-  step = line_height(wrapped, habit_count)
+  hand = handwriting(book, habit_count)
   var entries = List<Html>(), y = notes_top(habit_count) + 4
-  for at, note in book.notes {
-    entries.push(shown(suppertime(note.day), none, entry(note, wrapped[at], y, step), 400))
-    y += wrapped[at].size * step + step / 2
+  for note in book.notes {
+    lines = wrap(book.words(note), hand.size)
+    entries.push(shown(suppertime(note.day), none, entry(note, lines, y, hand), 400))
+    y += lines.size * hand.step + hand.step / 2
   }
 
   "{entries}"
 }
 
-// Half a line is left after each note, and she writes closer when she has more to say.
-fn line_height(wrapped: [List<Text>], habit_count: Int) -> Int {
-  half_lines = wrapped.sum(lines => 2 * lines.size + 1)
-  min(2 * (notes_bottom - notes_top(habit_count)) / half_lines, 19)
+// The size of the notes' letters, and the distance from one line to the next.
+data Hand { size: Int, step: Int }
+
+// Half a line is left after each note. She writes closer when she has more to say, and then
+// smaller, since lines of the tallest font touch if they're much closer than 6/5 of its size.
+fn handwriting(book: Notebook, habit_count: Int) -> Hand {
+  for size in reverse 12..=15 {
+    half_lines = book.notes.sum(note => 2 * wrap(book.words(note), size).size + 1)
+    step = min(2 * (notes_bottom - notes_top(habit_count)) / half_lines, 19)
+    if 5 * step >= 6 * size { return Hand { size, step } }
+  }
+
+  panic("twelve of her longest notes fit in her smallest writing")
 }
 
 // A note is in its town's colour, and its arrow points up or down to that town's sheet.
-fn entry(note: Note, lines: [Text], top: Int, step: Int) -> Html {
+fn entry(note: Note, lines: [Text], top: Int, hand: Hand) -> Html {
   var texts = List<Html>()
-  for at, line in lines { texts.push("<text y=\"{top + at * step}\">{line}</text>") }
+  for at, line in lines {
+    texts.push("<text y=\"{top + at * hand.step}\">{line}</text>")
+  }
 
   """
-    <g class="{note.side}" data-note="{note.day + 1}" font-size="15">
+    <g class="{note.side}" data-note="{note.day + 1}" font-size="{hand.size}">
     <use href="#{note.side}-arrow" x="-10" y="{top - 5}"/>{texts}
     </g>
     """
 }
 
-fn wrap(words: Str) -> List<Text> {
+// SVG doesn't wrap text.
+fn wrap(words: Str, size: Int) -> List<Text> {
   var lines = List<Text>()
   for word in words.words() {
-    if lines.last() is some(line) and line.size + 1 + word.size <= letters_per_line {
+    if lines.last() is some(line) and size * lettering.width("{line} {word}") <= 100 * width {
       lines[lines.size - 1].add(" {word}")
     } else {
       lines.push(word)
@@ -102,7 +112,7 @@ pub fn friendships(pairs: [Friendship]) -> Html {
   houses: List<Html> = Resident.all.map(who => """
     <g transform="translate({key_x(who)} 984)">
     <use href="#{who}" transform="scale(.8)" fill="url(#olive)"/>
-    <text class="label" y="{-4 + Int(who) % 2 * 9}">{who.label()}</text>
+    <text class="label" y="{-5 + Int(who) % 2 * 13}">{who.label()}</text>
     </g>
     """)
   """

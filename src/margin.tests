@@ -10,12 +10,11 @@ test "every note is written out whole, and they all fit in the margin" (
   red: Habit,
 ) {
   book = notebook.write(contest.play(sample_season(seed), blue, red))
-  wrapped = book.notes.map(note => wrap(book.words(note)))
-  expect wrapped.map(lines => lines.join(" ")) == book.notes.map(note => book.words(note))
-  expect wrapped.all(lines => lines.all(line => line.size <= letters_per_line))
-
   for habit_count in 7..=10 {
-    step = line_height(wrapped, habit_count)
+    Hand { size, step } = handwriting(book, habit_count)
+    wrapped = book.notes.map(note => wrap(book.words(note), size))
+    expect wrapped.map(lines => lines.join(" ")) == book.notes.map(note => book.words(note))
+    expect wrapped.all(lines => lines.all(line => size * lettering.width(line) <= 100 * width))
     expect step >= 15
     expect notes_top(habit_count) + wrapped.sum(lines => lines.size * step + step / 2)
       <= notes_bottom

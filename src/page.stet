@@ -31,8 +31,8 @@ pub fn draw(
     </defs>
     <rect width="{width}" height="{height}" fill="#faf5e6"/>
     <text x="{left}" y="54" font-size="34">Supper Among the Tortoises</text>
-    <text class="faint" x="{left + sheet.width}" y="36" font-size="14" text-anchor="end">{caption} of season {seed}.</text>
-    <text class="faint" x="{left + sheet.width}" y="54" font-size="14" text-anchor="end">One town, copied twice. Each lantern trail is a supper shared.</text>
+    <text class="faint" x="{left + sheet.width}" y="36" font-size="13" text-anchor="end">{caption} of season {seed}.</text>
+    <text class="faint" x="{left + sheet.width}" y="54" font-size="13" text-anchor="end">One town, copied twice. Each lantern trail is a supper shared.</text>
     <g transform="translate({left} 108)">{scoreboard.heading(game, :blue, book)}{sheet.draw(game, :blue)}</g>
     <g transform="translate({left} 504)">{scoreboard.calendar(game)}</g>
     <g transform="translate({left} 578)">{scoreboard.heading(game, :red, book)}{sheet.draw(game, :red)}</g>

@@ -13,7 +13,7 @@ const bales_in_a_row = 6
 
 // Goes along the top edge of the side's sheet.
 pub fn heading(game: Match, side: Side, book: Notebook) -> Html {
-  name = Line { words: game.habit(side).title(), y: -12, size: 22, room: 312 }
+  name = Line { words: game.habit(side).title(), y: -12, size: 22, room: 336 }
   doodles: Html = if side == book.favourite { endearments(game) } else { "" }
   """
     <g class="{side}">
@@ -23,11 +23,12 @@ pub fn heading(game: Match, side: Side, book: Notebook) -> Html {
     """
 }
 
-table endearment(stage: Fondness) -> Str {
-  :impartial => ""
-  :leaning   => "(promising)"
-  :fond      => "(rather dear)"
-  :shameless => "(mine)"
+// Where each begins, and what it says.
+table endearment(stage: Fondness) -> (Int, Str) {
+  :impartial => (0, "")
+  :leaning   => (344, "(promising)")
+  :fond      => (436, "(rather dear)")
+  :shameless => (538, "(mine)")
 }
 
 // Each is struck out when a warmer one comes.
@@ -36,12 +37,11 @@ fn endearments(game: Match) -> Html {
   for stage in Fondness.all[1..] {
     day = Int(stage) * days_per_stage
     if day >= game.length() { break }
-    x = 228 + Int(stage) * 92
-    var doodle: List<Html> = [
-      "<text x=\"{x}\" y=\"-13\" font-size=\"14\">{endearment(stage)}</text>",
-    ]
+    (x, words) = endearment(stage)
+    var doodle: List<Html> = ["<text x=\"{x}\" y=\"-13\" font-size=\"14\">{words}</text>"]
     if stage != :leaning {
-      doodle.push("<path class=\"pencil\" d=\"M{x - 94} -16q40-3 80-2\"/>")
+      (last, _) = endearment(Fondness.all[Int(stage) - 1])
+      doodle.push("<path class=\"pencil\" d=\"M{last - 2} -16q40-3 {x - last - 10}-2\"/>")
     }
 
     if stage == :shameless {
