@@ -322,3 +322,15 @@ test "in DejaVu Serif, the usual page's standings, endearments and notes have ro
     expect extent.right < 1440.0 and not extent.touches(Font.dejavu.extent(texts[at + 1]))
   })
 }
+
+test "on seed 3's last night, only one trail stands out in the town that stayed" with scenarios {
+  with_tool(() => {
+    picture = saved_picture("--seed 3 --hay 99 --watch nice")
+    lines = picture.at(none).filter(mark => mark.colour == :red and mark.tag.name == "polyline")
+    dark = Set.of(lines.map(line => line.points)).keys().filter(points => {
+      picture.piled_up(none, mark => mark.colour == :red and mark.points == points) > 40
+    })
+
+    expect dark.size == 1
+  })
+}

@@ -131,14 +131,30 @@ pub fn Picture.read_note(self, day: Int) -> (Side?, Pointing) {
 }
 
 // All that can be seen `ms` into the replay, or with none, in a viewer that can't animate.
-pub fn Picture.at(self, ms: Int?) -> List<Mark> {
+pub fn Picture.at(self, ms: Int?) -> List<Mark> { @marks(ms).filter(mark => mark.opacity > 0) }
+
+// How opaque some marks are together, in percent, at a spot that they all cover. What's in a group
+// is painted first, and then the group is faded as a whole.
+pub fn Picture.piled_up(self, ms: Int?, is_in_pile: fn(Mark) -> Bool) -> Int {
+  marks = @marks(ms)
+  var painted = marks.map(mark => if is_in_pile(mark) { 1.0 } else { 0.0 })
+  for at, element in reverse @elements {
+    painted[at] *= element.opacity(ms)
+    if element.parent is some(group) { painted[group] += (1.0 - painted[group]) * painted[at] }
+  }
+
+  rounded(100.0 * painted[0])
+}
+
+// One for each element, whether or not it's on show.
+fn Picture.marks(self, ms: Int?) -> List<Mark> {
   var marks = List<Mark>()
   for element in @elements {
     around = element.parent.map(at => marks[at])
     marks.push(element.mark(around, ms))
   }
 
-  marks.filter(mark => mark.opacity > 0)
+  marks
 }
 
 // Where the elements inside this one are measured from. A sheet begins again, in paces.
@@ -154,7 +170,6 @@ fn Element.mark(self, around: Mark?, ms: Int?) -> Mark {
   shift = @numbers("transform", ms)
   scale = around?.scale else 1.0
   zoom = (@tag.get("transform") else "").cut_text("scale(").1 else "1"
-  opacity = @animated("opacity", ms)?.first() else @style.opacity()
   class = @tag.get("class") else ""
   Mark {
     tag: @tag,
@@ -165,9 +180,13 @@ fn Element.mark(self, around: Mark?, ms: Int?) -> Mark {
     x: left + rounded(scale * ((shift.get(0) else 0.0) + (@numbers("x", ms).first() else 0.0))),
     y: top + rounded(scale * ((shift.get(1) else 0.0) + (@numbers("y", ms).first() else 0.0))),
     scale: scale * parse_numbers(zoom.cut(')').0)[0],
-    opacity: rounded(F64(around?.opacity else 100) * opacity),
+    opacity: rounded(F64(around?.opacity else 100) * @opacity(ms)),
     points: @numbers(if @tag.name == "svg" { "viewbox" } else { "points" }, ms).map(rounded),
   }
+}
+
+fn Element.opacity(self, ms: Int?) -> F64 {
+  @animated("opacity", ms)?.first() else @style.opacity()
 }
 
 // An attribute's numbers. Of a transform, only the shift is read.
@@ -219,4 +238,13 @@ test "a mark takes its place, colour and opacity from the groups around it" {
   [_, _, text, span] = picture.at(none) else panic("there are four elements")
   expect (text.text, text.section, text.x, text.y, text.opacity) == ("Day one", "note", 11, 22, 50)
   expect text.colour == :red and span.colour == :blue
+}
+
+test "faint marks darken each other, unless it's one group around them that's faint" {
+  (svg, percent) = each(
+    (`<g><path opacity="0.5"/><rect/><g opacity="0.5"><path/></g></g>`, 75),
+    (`<g opacity="0.5"><path/><rect/><g><path/></g></g>`, 50),
+  )
+
+  expect Picture(svg).piled_up(none, mark => mark.tag.name == "path") == percent
 }
