@@ -100,6 +100,38 @@ test "each night, a sheet shows its own town, the frost, and the lights of that 
   }
 }
 
+test "earlier nights' trails stay on the paper, and all together are no darker than one" (
+  seed: u32,
+  blue: Habit,
+  red: Habit,
+  hay: journey.Bales,
+) {
+  set_time_limit(120s)
+  (habit, bales) = each((blue, hay), (Habit.stay, 99))
+  game = contest.play(sample_season(seed), habit, red, bales)
+  picture = page_of(game)
+  for side in Side.all {
+    var earlier = Set<List<Int>>()
+    for number in 0..game.journey(side).days.size {
+      night = dawn(number + 1) - 1
+      for (ms, darkest) in [(hour_start(number, 4), 65), (night, 40)] {
+        expect picture.piled_up(ms, mark => is_old_trail(mark, side)) <= darkest
+
+        // Each is drawn once, since even in one layer, the soft edges of copies would add up.
+        old_trails = picture.at(ms).filter(mark => is_old_trail(mark, side))
+        expect old_trails.map(trail => trail.points).sorted() == earlier.keys().sorted()
+      }
+
+      tonight = picture.at(night).filter(mark => mark.colour == side and mark.is_visible_trail())
+      earlier.extend(tonight.map(trail => trail.points))
+    }
+  }
+}
+
+fn is_old_trail(mark: Mark, side: Side) -> Bool {
+  mark.colour == side and mark.tag.name == "polyline" and mark.get("class") != "trail"
+}
+
 test "from the night that a town runs out, and only then, its sheet says so, clear of the houses" (
   seed: u32,
   blue: Habit,
