@@ -14,7 +14,8 @@ None.
 5. Every pair of habits plays once, and the match that's replayed is the closest of those in which
    every watched habit played.
 6. The picture shows the match that was played: houses stop where they stopped, and there's one
-   lantern trail for each supper.
+   lantern trail for each supper. The trails that stand out on a sheet are that night's suppers, one
+   for each.
 7. When a house has reached the valley's end, the picture shows what stopped it.
 8. Entering one more habit never changes an earlier match, and watching changes none.
 9. Each of the six walking habits can be written as a file, which then leads a town exactly as the
@@ -78,6 +79,7 @@ None.
   too wide for its place on the page is written smaller, and a pile of more than two accents on one
   letter is cut off at the edge of its line.
 - The notes are all one size, which is smaller when they wouldn't otherwise fit below the standings.
+- Earlier nights' trails stay on the paper, all equally faint, by day and night, even where they overlap.
 - The last night lingers just as it was, with its lanterns and any rain, fog or snow.
 - The picture is only for a file, and the results always go to standard output.
 - The picture replaces any file of its name, except a habit's, for which a hard link counts as the

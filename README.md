@@ -170,6 +170,7 @@ printed or drawn.
 - They apply the stylesheet in src/art.svg too (src/style.tests), so a supper's trail only counts if
   its line can be seen on the paper. A note has to look blue or red, as its town's heading does, and
   have an arrow whose shape points up or down to that town's sheet.
+- Earlier nights' trails, all piled on one spot, may be no darker than one of them.
 - The wall at the valley's end has to cross the sheet, with its whole label in view, whenever a house
   has reached it. The tortoises are measured from their drawings, and have to stop just short of it.
   The width of text is estimated.

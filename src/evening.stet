@@ -20,15 +20,13 @@ pub fn lanterns(journey: Journey) -> Html {
   "{nights}"
 }
 
-// Goes under the houses: a glow around each one that has company, and then that night's plan.
+// Goes under the houses: the earlier nights' plans, and a glow around each house that has company.
 pub fn street_plans(journey: Journey) -> Html {
-  var nights = List<Html>()
+  var nights: List<Html> = [old_plans(journey)]
   for number, day in journey.days {
     hosts = Resident.all.filter(who => day.suppers.any(pair => pair.includes(who)))
     glows = hosts.map(who => mark("glow", day.dusk().at(who)))
-    morning = morning_after(journey, number)
-    nights.push(timeline.shown(lamps_lit(number), morning, "{glows}", 600))
-    if morning is not none { nights.push(old_plan(day, number)) }
+    nights.push(timeline.shown(lamps_lit(number), morning_after(journey, number), "{glows}", 600))
   }
 
   "{nights}"
@@ -39,14 +37,21 @@ fn morning_after(journey: Journey, day: Int) -> Int? {
   if day + 1 < journey.days.size { dawn(day + 1) } else { none }
 }
 
-fn old_plan(day: Day, number: Int) -> Html {
-  plots = day.dusk().spots.map(spot => mark("plot", spot))
-  lanes: List<Html> =
-    day.suppers.map(pair => "<polyline points=\"{Track(arc(pair, day)).final()}\"/>")
-  var opacity = Track([0])
-  opacity.glide(dawn(number + 1), hour_start(number + 1, 0), [65])
-  opacity.glide(timeline.dusk(number + 1), lamps_lit(number + 1), [40])
-  opacity.fade("<g class=\"lane\">{lanes}{plots}</g>")
+// Each night's plan appears the next morning. They're faded as one layer, so they're no darker
+// where they overlap. A lane isn't drawn twice, since its dots' soft edges would still add up.
+fn old_plans(journey: Journey) -> Html {
+  var plans = List<Html>(), drawn = Set<List<Int>>()
+  for number, day in journey.days {
+    morning = morning_after(journey, number) else break
+    arcs = day.suppers.map(pair => arc(pair, day)).filter(points => not drawn.has(points))
+    drawn.extend(arcs)
+    lanes: List<Html> = arcs.map(points => "<polyline points=\"{Track(points).final()}\"/>")
+    plots = day.dusk().spots.map(spot => mark("plot", spot))
+    fade_ms = hour_start(number + 1, 0) - morning
+    plans.push(timeline.shown(morning, none, "{lanes}{plots}", fade_ms))
+  }
+
+  "<g class=\"lane\" opacity=\".4\">{plans}</g>"
 }
 
 fn mark(shape: Literal, spot: Spot) -> Html {
