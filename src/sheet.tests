@@ -1,4 +1,3 @@
-import arrays
 import ./fixed { array_of }
 import ./habit { Entrant, Habit }
 import ./rule { Rule }
@@ -110,20 +109,21 @@ test "earlier nights' trails stay on the paper, and all together are no darker t
   (habit, bales) = each((blue, hay), (Habit.stay, 99))
   game = contest.play(sample_season(seed), habit, red, bales)
   picture = page_of(game)
-  for side in Side.all {
-    var earlier = Set<List<Int>>()
-    for number in 0..game.journey(side).days.size {
-      night = dawn(number + 1) - 1
-      for (ms, darkest) in [(hour_start(number, 4), 65), (night, 40)] {
+  var earlier = Side.all.map(_ => Set<List<Int>>())
+  for number in 0..game.length() {
+    for (ms, darkest) in [(hour_start(number, 4), 65), (dawn(number + 1) - 1, 40)] {
+      lines = picture.at(ms).filter(mark => mark.tag.name == "polyline")
+      for at, side in Side.all {
+        if number >= game.journey(side).days.size { continue }
         expect picture.piled_up(ms, mark => is_old_trail(mark, side)) <= darkest
 
         // Each is drawn once, since even in one layer, the soft edges of copies would add up.
-        old_trails = picture.at(ms).filter(mark => is_old_trail(mark, side))
-        expect old_trails.map(trail => trail.points).sorted() == earlier.keys().sorted()
-      }
+        old_trails = lines.filter(line => is_old_trail(line, side))
+        expect old_trails.map(trail => trail.points).sorted() == earlier[at].keys().sorted()
 
-      tonight = picture.at(night).filter(mark => mark.colour == side and mark.is_visible_trail())
-      earlier.extend(tonight.map(trail => trail.points))
+        tonight = lines.filter(line => line.colour == side and line.is_visible_trail())
+        earlier[at].extend(tonight.map(trail => trail.points))
+      }
     }
   }
 }
@@ -195,7 +195,9 @@ test "those words cover no label, however the town stands, even all along the fo
 ) {
   plan = each(
     scattered,
-    town.StreetPlan { spots: arrays.map(scattered.spots, spot => Spot { ..spot, x: spot.x / 3 }) },
+    town.StreetPlan {
+      spots: array_of(at => Spot { ..scattered.spots[at], x: scattered.spots[at].x / 3 }),
+    },
     town.StreetPlan { spots: array_of(house => Spot { x: 100 * house, y: 230 }) },
     town.StreetPlan { spots: array_of(house => Spot { x: 100 * house, y: 230 * (house % 2) }) },
   )
