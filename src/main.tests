@@ -6,19 +6,6 @@ import ./viewer { Picture, sheet_of }
 
 fn with_tool(scene: fn()) { scenarios.run(main, autostart: false, scene) }
 
-test "it prints every match, the standings and the closest" with scenarios {
-  with_tool(() => {
-    run = run_command("")
-    expect run.exit_code == 0 and run.stderr == ""
-    expect run.stdout.count("  v  ") == 21 and run.stdout.count("  Day ") == 12
-    expect run.stdout.contains("Day nine. Bakery waited for the widower again.")
-    expect run.stdout.contains("Points") and run.stdout.contains("The closest match")
-  })
-}
-
-// All that some seasons print.
-const printed = embed "printed/"
-
 const sociable = "Sociable, within reason\nif frost within 100: march\nfollow missed\n"
 
 const tea = """
@@ -56,11 +43,26 @@ fn write_habits() {
   write_file("latin.txt", [u8(0xe9)])
 }
 
+// ---- What a season prints ----
+
+// All that some seasons print.
+const printed = embed "printed/"
+
 fn expect_printed(args: Str, file: Str) {
   (_, bytes) = printed.first_where(((name, _)) => name == file) else panic("it's in printed/")
   with_tool(() => {
     write_habits()
     expect run_command(args) == CommandResult { exit_code: 0, stdout: bytes.utf8_lossy() }
+  })
+}
+
+test "it prints every match, the standings and the closest" with scenarios {
+  with_tool(() => {
+    run = run_command("")
+    expect run.exit_code == 0 and run.stderr == ""
+    expect run.stdout.count("  v  ") == 21 and run.stdout.count("  Day ") == 12
+    expect run.stdout.contains("Day nine. Bakery waited for the widower again.")
+    expect run.stdout.contains("Points") and run.stdout.contains("The closest match")
   })
 }
 
@@ -74,6 +76,13 @@ test "these seasons print just what they always have" with scenarios {
   expect_printed(args, file)
 }
 
+test "a seed always gives the same season, and another gives another" with scenarios {
+  with_tool(() => {
+    expect run_command("--seed 104") == run_command("")
+    expect run_command("--seed 2").stdout != run_command("").stdout
+  })
+}
+
 // In seed 20, red is in the pasture a night before the blue house that's noted.
 test "the pasture note is about one town, whichever got there first" with scenarios {
   (args, file) = each(
@@ -85,108 +94,8 @@ test "the pasture note is about one town, whichever got there first" with scenar
   expect_printed(args, file)
 }
 
-test "a seed always gives the same season, and another gives another" with scenarios {
-  with_tool(() => {
-    expect run_command("--seed 104") == run_command("")
-    expect run_command("--seed 2").stdout != run_command("").stdout
-  })
-}
-
-test "a seed that isn't a whole number from 0 up is refused" with scenarios {
-  with_tool(() => {
-    run = run_command("--seed {each("-1", "x", "18446744073709551616")}")
-    expect run.exit_code == 2 and run.stdout == ""
-  })
-}
-
-test "the picture is saved in supper.svg, or where it's asked for" with scenarios {
-  with_tool(() => {
-    expect run_command("-o other.svg").stdout.ends_with("The replay is in other.svg.\n")
-    expect read_file("supper.svg") is none
-    expect run_command("").exit_code == 0
-    expect read_file("supper.svg") is some(picture) and picture.starts_with("<svg ")
-    expect read_file("supper.svg") == read_file("other.svg")
-  })
-}
-
-test "a picture that can't be saved is reported, and nothing is printed" with scenarios {
-  with_tool(() => {
-    expect run_command("-o nowhere/a.svg") == CommandResult {
-      exit_code: 1,
-      stderr: "supper: \"nowhere/a.svg\": no such file or folder\n",
-    }
-  })
-}
-
-test "the picture can't be sent to standard output" with scenarios {
-  with_tool(() => {
-    run = run_command("--out -")
-    expect run.exit_code == 2 and run.stdout == "" and run.stderr.contains("--out")
-  })
-}
-
-fn saved_picture(args: Str) -> Picture {
-  expect run_command(args).exit_code == 0
-  Picture(read_file("supper.svg") else panic("it was saved"))
-}
-
-test "with no options, 92 trails can be seen on blue's sheet, and 93 on red's" with scenarios {
-  with_tool(() => {
-    picture = saved_picture("")
-    var sheets = List<Text>()
-    for day in 0..12 {
-      trails = picture.at(dawn(day + 1) - 1).filter(mark => mark.is_visible_trail())
-      sheets.extend(trails.map(trail => trail.section))
-    }
-
-    expect ["blue-sheet", "red-sheet"].map(sheet => sheets.count(it => it == sheet)) == [92, 93]
-  })
-}
-
-test "seed 39 begins with a blue note that points up, then a red one, down" with scenarios {
-  with_tool(() => {
-    picture = saved_picture("--seed 39")
-    marks = picture.at(dawn(2) - 1)
-    expect sheet_of(marks, :blue).y < sheet_of(marks, :red).y
-    expect picture.read_note(0) == (:blue, :up)
-    expect picture.read_note(1) == (:red, :down)
-  })
-}
-
-test "when seed 26's red bakery halts on day ten, the valley's end is in view" with scenarios {
-  with_tool(() => {
-    picture = saved_picture("--seed 26")
-    marks = picture.at(each<Int?>(dawn(10) - 1, none))
-    bakery = marks.first_where(mark => mark.colour == :red and mark.get("data-house") == "bakery")
-    expect bakery is some(house) and house.x >= 1990
-    [left, _, across, _] = sheet_of(marks, :red).points else panic("it has a viewBox")
-    expect marks.any(mark => mark.text == "valley's end" and 2000 < mark.x < left + across)
-  })
-}
-
 test "watching two habits replays their match, and changes no result" with scenarios {
   expect_printed("--watch neighbour --watch Slowest", "watch-two.txt")
-}
-
-test "the caption says whether the match is the closest, or was chosen" with scenarios {
-  (args, caption) = each(("", "The closest match"), ("--watch nice", "A chosen match"))
-  with_tool(() => {
-    texts = saved_picture(args).at(none).filter(mark => mark.text.contains("match of"))
-    expect texts.map(mark => mark.text) == ["{caption} of season 104."]
-  })
-}
-
-fn expect_refused(args: Str, exit_code: u8, reason: Str) {
-  write_habits()
-  write_file("supper.svg", "the old picture")
-  run = run_command(args)
-  expect run.exit_code == exit_code and run.stdout == "" and run.stderr.contains(reason)
-  expect read_file("supper.svg") == "the old picture"
-}
-
-test "a third --watch is refused, and so is one that doesn't pick a new habit" with scenarios {
-  args = each("follow", "toast", "make --watch middle", "nice --watch lunch --watch bread")
-  with_tool(() => expect_refused("--watch {args}", 2, "--watch"))
 }
 
 test "entrants play after the regulars, and the last is watched unless others are" with scenarios {
@@ -199,6 +108,89 @@ test "entrants play after the regulars, and the last is watched unless others ar
   )
 
   expect_printed(args, file)
+}
+
+test "the help gives the range of --hay, and its default" with scenarios {
+  with_tool(() => {
+    expect run_command("--help").stdout.lines().any(line => {
+      line.contains("--hay N") and line.ends_with("starts with (0 to 99) (6 by default)")
+    })
+  })
+}
+
+// ---- Hay, and running out of grazing ----
+
+test "--hay starts every town with that many bales, entrants included" with scenarios {
+  (args, file) = each(
+    ("--hay 20", "hay-20.txt"),
+    ("--hay 0", "hay-0.txt"),
+    ("--seed 5 --hay 14 --habit fog.txt", "fog-hay-14.txt"),
+  )
+
+  expect_printed(args, file)
+}
+
+test "the last --hay counts" with scenarios {
+  expect_printed("--hay 30 --seed 3 --hay 6", "seed-3.txt")
+}
+
+test "--hay 6 prints and draws the same as no --hay" with scenarios {
+  with_tool(() => {
+    usual = (run_command(""), read_file("supper.svg"))
+    expect (run_command("--hay 6"), read_file("supper.svg")) == usual
+  })
+}
+
+test "a town may eat its last bale and win, but runs out if it's one short" with scenarios {
+  (hay, file) = each((10, "last-bale.txt"), (9, "one-bale-short.txt"))
+  expect_printed("--seed 1 --watch miss --watch middle --hay {hay}", file)
+}
+
+test "a town that dawdles loses, though it has more suppers and hay to spare" with scenarios {
+  expect_printed("--seed 0 --hay 99 --habit barely.txt --watch Barely --watch bread", "barely.txt")
+}
+
+test "one house in the pasture is enough, and with none the note says so if the hay lasted"
+    with scenarios {
+  (args, file) = each(
+    ("--seed 21 --hay 15 --watch slowest --watch middle", "one-in-pasture.txt"),
+    ("--seed 3 --hay 99 --watch nice", "stay-hay-99.txt"),
+    ("--seed 56 --hay 15 --watch slowest --watch miss", "short-on-last-bale.txt"),
+    ("--seed 56 --hay 14 --watch slowest --watch miss", "short-of-both.txt"),
+  )
+
+  expect_printed(args, file)
+}
+
+// ---- Refusals ----
+
+fn expect_refused(args: Str, exit_code: u8, reason: Str) {
+  write_habits()
+  write_file("supper.svg", "the old picture")
+  run = run_command(args)
+  expect run.exit_code == exit_code and run.stdout == "" and run.stderr.contains(reason)
+  expect read_file("supper.svg") == "the old picture"
+}
+
+test "a seed that isn't a whole number from 0 up is refused" with scenarios {
+  with_tool(() => {
+    run = run_command("--seed {each("-1", "x", "18446744073709551616")}")
+    expect run.exit_code == 2 and run.stdout == ""
+  })
+}
+
+test "hay that isn't a whole number from 0 to 99 is refused" with scenarios {
+  args = each("--hay 100", "--hay plenty", "--hay -1", "--hay 6.5", "--hay ''", "--hay")
+  with_tool(() => expect_refused(args, 2, "--hay"))
+}
+
+test "an option that's given too often is named once" with scenarios {
+  (args, reason) = each(
+    ("--habit sit.txt ".repeat(4), "supper: --habit: can only be given three times"),
+    ("--watch nice ".repeat(3), "supper: --watch: can only be given twice"),
+  )
+
+  with_tool(() => expect_refused(args.trim(), 2, reason))
 }
 
 test "a habit that can't be entered is refused, with where and why" with scenarios {
@@ -221,51 +213,24 @@ test "a habit that can't be entered is refused, with where and why" with scenari
   with_tool(() => expect_refused("--habit {args}", exit_code, reason))
 }
 
-test "an option that's given too often is named once" with scenarios {
-  (args, reason) = each(
-    ("--habit sit.txt ".repeat(4), "supper: --habit: can only be given three times"),
-    ("--watch nice ".repeat(3), "supper: --watch: can only be given twice"),
-  )
-
-  with_tool(() => expect_refused(args.trim(), 2, reason))
+test "a third --watch is refused, and so is one that doesn't pick a new habit" with scenarios {
+  args = each("follow", "toast", "make --watch middle", "nice --watch lunch --watch bread")
+  with_tool(() => expect_refused("--watch {args}", 2, "--watch"))
 }
 
-test "--hay starts every town with that many bales, entrants included" with scenarios {
-  (args, file) = each(
-    ("--hay 20", "hay-20.txt"),
-    ("--hay 0", "hay-0.txt"),
-    ("--seed 5 --hay 14 --habit fog.txt", "fog-hay-14.txt"),
-  )
-
-  expect_printed(args, file)
-}
-
-test "a town may eat its last bale and win, but runs out if it's one short" with scenarios {
-  (hay, file) = each((10, "last-bale.txt"), (9, "one-bale-short.txt"))
-  expect_printed("--seed 1 --watch miss --watch middle --hay {hay}", file)
-}
-
-test "the last --hay counts" with scenarios {
-  expect_printed("--hay 30 --seed 3 --hay 6", "seed-3.txt")
-}
-
-test "--hay 6 prints and draws the same as no --hay" with scenarios {
+test "the picture can't be sent to standard output" with scenarios {
   with_tool(() => {
-    usual = (run_command(""), read_file("supper.svg"))
-    expect (run_command("--hay 6"), read_file("supper.svg")) == usual
+    run = run_command("--out -")
+    expect run.exit_code == 2 and run.stdout == "" and run.stderr.contains("--out")
   })
 }
 
-test "hay that isn't a whole number from 0 to 99 is refused" with scenarios {
-  args = each("--hay 100", "--hay plenty", "--hay -1", "--hay 6.5", "--hay ''", "--hay")
-  with_tool(() => expect_refused(args, 2, "--hay"))
-}
-
-test "the help gives the range of --hay, and its default" with scenarios {
+test "a picture that can't be saved is reported, and nothing is printed" with scenarios {
   with_tool(() => {
-    expect run_command("--help").stdout.lines().any(line => {
-      line.contains("--hay N") and line.ends_with("starts with (0 to 99) (6 by default)")
-    })
+    expect run_command("-o nowhere/a.svg") == CommandResult {
+      exit_code: 1,
+      stderr: "supper: \"nowhere/a.svg\": no such file or folder\n",
+    }
   })
 }
 
@@ -296,30 +261,41 @@ test "any other mistake is reported before a picture that would replace a habit"
   with_tool(() => expect_refused("--habit sit.txt --out sit.txt {args}".trim(), exit_code, reason))
 }
 
-test "a town that dawdles loses, though it has more suppers and hay to spare" with scenarios {
-  expect_printed("--seed 0 --hay 99 --habit barely.txt --watch Barely --watch bread", "barely.txt")
+// ---- The saved picture ----
+
+fn saved_picture(args: Str) -> Picture {
+  expect run_command(args).exit_code == 0
+  Picture(read_file("supper.svg") else panic("it was saved"))
 }
 
-test "one house in the pasture is enough, and with none the note says so if the hay lasted"
-    with scenarios {
-  (args, file) = each(
-    ("--seed 21 --hay 15 --watch slowest --watch middle", "one-in-pasture.txt"),
-    ("--seed 3 --hay 99 --watch nice", "stay-hay-99.txt"),
-    ("--seed 56 --hay 15 --watch slowest --watch miss", "short-on-last-bale.txt"),
-    ("--seed 56 --hay 14 --watch slowest --watch miss", "short-of-both.txt"),
-  )
-
-  expect_printed(args, file)
+test "the picture is saved in supper.svg, or where it's asked for" with scenarios {
+  with_tool(() => {
+    expect run_command("-o other.svg").stdout.ends_with("The replay is in other.svg.\n")
+    expect read_file("supper.svg") is none
+    expect run_command("").exit_code == 0
+    expect read_file("supper.svg") is some(picture) and picture.starts_with("<svg ")
+    expect read_file("supper.svg") == read_file("other.svg")
+  })
 }
 
-test "in DejaVu Serif, the usual page's standings, endearments and notes have room" with scenarios {
+test "the caption says whether the match is the closest, or was chosen" with scenarios {
+  (args, caption) = each(("", "The closest match"), ("--watch nice", "A chosen match"))
+  with_tool(() => {
+    texts = saved_picture(args).at(none).filter(mark => mark.text.contains("match of"))
+    expect texts.map(mark => mark.text) == ["{caption} of season 104."]
+  })
+}
+
+test "with no options, 92 trails can be seen on blue's sheet, and 93 on red's" with scenarios {
   with_tool(() => {
     picture = saved_picture("")
-    texts = picture.at(none).filter(mark => mark.tag.name == "text")
-    word = each("Follow last night's neighbour", "out", "(rather dear)", "Day three.", "Day seven.")
-    at = texts.find_where(mark => mark.text.starts_with(word)) else panic("it's on the page")
-    extent = Font.dejavu.extent(texts[at])
-    expect extent.right < 1440.0 and not extent.touches(Font.dejavu.extent(texts[at + 1]))
+    var sheets = List<Text>()
+    for day in 0..12 {
+      trails = picture.at(dawn(day + 1) - 1).filter(mark => mark.is_visible_trail())
+      sheets.extend(trails.map(trail => trail.section))
+    }
+
+    expect ["blue-sheet", "red-sheet"].map(sheet => sheets.count(it => it == sheet)) == [92, 93]
   })
 }
 
@@ -332,5 +308,37 @@ test "on seed 3's last night, only one trail stands out in the town that stayed"
     })
 
     expect dark.size == 1
+  })
+}
+
+test "seed 39 begins with a blue note that points up, then a red one, down" with scenarios {
+  with_tool(() => {
+    picture = saved_picture("--seed 39")
+    marks = picture.at(dawn(2) - 1)
+    expect sheet_of(marks, :blue).y < sheet_of(marks, :red).y
+    expect picture.read_note(0) == (:blue, :up)
+    expect picture.read_note(1) == (:red, :down)
+  })
+}
+
+test "when seed 26's red bakery halts on day ten, the valley's end is in view" with scenarios {
+  with_tool(() => {
+    picture = saved_picture("--seed 26")
+    marks = picture.at(each<Int?>(dawn(10) - 1, none))
+    bakery = marks.first_where(mark => mark.colour == :red and mark.get("data-house") == "bakery")
+    expect bakery is some(house) and house.x >= 1990
+    [left, _, across, _] = sheet_of(marks, :red).points else panic("it has a viewBox")
+    expect marks.any(mark => mark.text == "valley's end" and 2000 < mark.x < left + across)
+  })
+}
+
+test "in DejaVu Serif, the usual page's standings, endearments and notes have room" with scenarios {
+  with_tool(() => {
+    picture = saved_picture("")
+    texts = picture.at(none).filter(mark => mark.tag.name == "text")
+    word = each("Follow last night's neighbour", "out", "(rather dear)", "Day three.", "Day seven.")
+    at = texts.find_where(mark => mark.text.starts_with(word)) else panic("it's on the page")
+    extent = Font.dejavu.extent(texts[at])
+    expect extent.right < 1440.0 and not extent.touches(Font.dejavu.extent(texts[at + 1]))
   })
 }
