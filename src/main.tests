@@ -24,11 +24,20 @@ const tea = """
   gather
   """
 
+// It has a byte order mark, CR LF, odd spaces and no newline at its end.
+const summer = "\u{feff}# Saved on another machine.\r\nÉté à deux\r\n\r\n"
+  + "if  not frost   within 2000 :rest\r\n"
+  + "\tif widower and twins behind 0: wait for twins\r\n"
+  + "if lighthouse and not frost within 200: wait  for post  office \r\n"
+  + "follow friend"
+
 fn write_habits() {
   write_file("sociable.txt", sociable)
   write_file("bread.txt", "Bread\nfollow bakery\n")
   write_file("mine/tea.txt", tea)
   write_file("plain.txt", "Just keep on walking, my dear\n")
+  write_file("on.txt", "Onward\n")
+  write_file("summer.txt", summer)
   write_file("fog.txt", "Sit out the fog\nif fog: rest\nfollow missed\n")
   write_file("sit.txt", "Sit tight\nrest\n")
   write_file("barely.txt", "Barely\nif twins and morning and not frost within 100: march\nrest\n")
@@ -39,6 +48,7 @@ fn write_habits() {
   write_file("again.txt", "# A second try.\nSOCIABLE, within reason\ngather\n")
   write_file("keep.txt", "Follow missed\nif frost within 60: march\nfollow missed\n")
   write_file("herder.txt", "#1 herder\nfollow missed\n")
+  write_file("long.txt", "# One character too many.\nJust keep on walking, my dears\nmarch\n")
   write_file("no name.txt", "# To do.\n")
   write_file("latin.txt", [u8(0xe9)])
 }
@@ -69,6 +79,7 @@ test "it prints every match, the standings and the closest" with scenarios {
 test "these seasons print just what they always have" with scenarios {
   (args, file) = each(
     ("", "seed-104.txt"),
+    ("--seed 5", "seed-5.txt"),
     ("--seed 39", "seed-39.txt"),
     ("--seed 26 --out end.svg", "seed-26.txt"),
   )
@@ -110,6 +121,19 @@ test "entrants play after the regulars, and the last is watched unless others ar
   expect_printed(args, file)
 }
 
+test "an entrant that's level with a regular on points and suppers is placed below it"
+    with scenarios {
+  expect_printed("--seed 965 --habit on.txt", "onward.txt")
+}
+
+test "a habit from another machine can be entered, and watched by its accented name"
+    with scenarios {
+  expect_printed(
+    "--seed 18446744073709551615 --habit summer.txt --watch ÉTÉ --watch lunch",
+    "summer.txt",
+  )
+}
+
 test "the help gives the range of --hay, and its default" with scenarios {
   with_tool(() => {
     expect run_command("--help").stdout.lines().any(line => {
@@ -148,6 +172,13 @@ test "a town may eat its last bale and win, but runs out if it's one short" with
 
 test "a town that dawdles loses, though it has more suppers and hay to spare" with scenarios {
   expect_printed("--seed 0 --hay 99 --habit barely.txt --watch Barely --watch bread", "barely.txt")
+}
+
+test "when both towns stand still, both run out on the twelfth night" with scenarios {
+  expect_printed(
+    "--seed 2 --hay 99 --habit sit.txt --watch sit --watch nice",
+    "both-stand-still.txt",
+  )
 }
 
 test "one house in the pasture is enough, and with none the note says so if the hay lasted"
@@ -204,6 +235,7 @@ test "a habit that can't be entered is refused, with where and why" with scenari
       2,
       "herder.txt:2: this is a rule, but the name must come first, and can't begin",
     ),
+    ("long.txt", 2, "long.txt:2: a name has at most 29 characters"),
     ("lost.txt", 1, "lost.txt"),
     ("mine", 1, "mine"),
     ("latin.txt", 1, "latin.txt"),
@@ -254,6 +286,7 @@ test "any other mistake is reported before a picture that would replace a habit"
     ("--habit typo.txt", u8(2), "typo.txt:4:"),
     ("--habit lost.txt", 1, "lost.txt"),
     ("--watch toast", 2, "supper: --watch:"),
+    ("--watch make --watch middle", 2, "supper: --watch:"),
     ("--hay 100", 2, "--hay"),
     ("", 2, "supper: --out: the picture would replace the habit in sit.txt\n"),
   )
