@@ -37,22 +37,42 @@ pub fn bales_needed(dusk: StreetPlan, day: Int) -> Int {
 
 type Hours = List<Hour> where it.size == hours_per_day
 
+// Why a town ran out of grazing.
+pub type RunOut =
+  | no_hay  // It needed more bales than it had left.
+  | short_of_pasture  // Its hay lasted the season, but no house is in the pasture.
+  | stood_still  // Its hay lasted, and a house is in the pasture, but only whims took it there.
+
 pub data Day {
   weather: Weather,
   hours: Hours,
   suppers: List<Friendship>,
-  hay: Int,  // The bales left that night. It's below zero if there weren't enough.
-  // It's the last night, and the town has no house in the pasture, or has stood still all season.
-  is_grazed_bare: Bool = false,
+  hay: Int,                 // The bales left that night. It's below zero if there weren't enough.
+  run_out: RunOut? = none,  // Why the town ran out that night, if it did.
+} where fits_night(run_out, hay, hours[hours_per_day - 1].plan)
+
+// A day's record can't give a reason that its own hay or houses contradict.
+fn fits_night(run_out: RunOut?, hay: Int, dusk: StreetPlan) -> Bool {
+  reason = run_out else return hay >= 0
+  match reason {
+    :no_hay => hay < 0
+    :short_of_pasture => hay >= 0 and is_short_of_pasture(dusk)
+    :stood_still => hay >= 0 and not is_short_of_pasture(dusk)
+  }
 }
 
-// No amount of hay saves a town that dawdles or stands still.
-pub fn Day.ran_out(self) -> Bool { @hay < 0 or @is_grazed_bare }
+// No amount of hay saves a town that dawdles or stands still, but that's only judged on the last
+// night. `has_walked` says whether any house has yet moved, other than on a whim.
+pub fn run_out_reason(day: Int, hay: Int, dusk: StreetPlan, has_walked: Bool) -> RunOut? {
+  if hay < 0 { return :no_hay }
+  if day < day_count - 1 { return none }
+  if is_short_of_pasture(dusk) { return :short_of_pasture }
+  if has_walked { none } else { :stood_still }
+}
 
-// Whether the town's hay lasted, but it ran out for want of a house in the pasture.
-pub fn Day.fell_short(self) -> Bool { @is_grazed_bare and @hay >= 0 and is_short(@dusk()) }
+fn is_short_of_pasture(plan: StreetPlan) -> Bool { plan.spots.all(spot => spot.x < pasture) }
 
-fn is_short(plan: StreetPlan) -> Bool { plan.spots.all(spot => spot.x < pasture) }
+pub fn Day.ran_out(self) -> Bool { @run_out is not none }
 
 pub fn Day.dusk(self) -> StreetPlan { @hours[hours_per_day - 1].plan }
 
@@ -124,17 +144,24 @@ pub fn travel(season: Season, habit: Habit, hay_store: Bales = usual_hay) -> Jou
     }
   }
 
-  // Each tortoise behind the frost eats one bale, and the town stops on the night that it's short.
+  // Each tortoise behind the frost eats one bale, and the town stops when there aren't enough.
   claim every number, day in result.days {
     hay_before(hay_store, result.days, number) >= 0
       and day.hay == hay_before(hay_store, result.days, number) - caught(day.dusk(), number)
   }
 
-  // It runs out if it's short of hay or of the pasture, or has stood still all season, and for no
-  // other reason.
+  // It runs out if its hay doesn't last, or it ends short of the pasture, or it has stood still all
+  // season, and for no other reason.
   spec dawdled = not reached_pasture(result.days) or stood_still(season, result.days)
   claim result.ran_out() == (result.days[result.days.size - 1].hay < 0 or dawdled)
-  claim every number, day in result.days { day.is_grazed_bare == (number == 11 and dawdled) }
+
+  // That night's record gives the first of those reasons that applies.
+  claim every number, day in result.days {
+    is_judged = number == 11 and day.hay >= 0
+    (day.run_out == :no_hay) == (day.hay < 0)
+      and (day.run_out == :short_of_pasture) == (is_judged and not reached_pasture(result.days))
+      and (day.run_out == :stood_still) == (is_judged and reached_pasture(result.days) and dawdled)
+  }
 
   claim result.days.size == 12 or result.days[result.days.size - 1].hay < 0
 
@@ -179,9 +206,9 @@ pub fn travel(season: Season, habit: Habit, hay_store: Bales = usual_hay) -> Jou
     suppers = supper.suppers(season.friendships, dusk, forecast.weather)
     nights.push(suppers)
     has_walked = has_walked or walk.has_walked(dawn, hours)
-    is_grazed_bare = number == day_count - 1 and (is_short(dusk) or not has_walked)
-    days.push(Day { weather: forecast.weather, hours, suppers, hay, is_grazed_bare })
-    if hay < 0 { break }
+    run_out = run_out_reason(number, hay, dusk, has_walked)
+    days.push(Day { weather: forecast.weather, hours, suppers, hay, run_out })
+    if run_out is not none { break }
     dawn = dusk
   }
 

@@ -23,10 +23,11 @@ test "each tortoise behind the frost eats a bale, and the journey ends when they
     expect day.hay == hay
   }
 
-  is_short = journey.days[journey.days.size - 1].dusk().spots.all(spot => spot.x < 1300)
+  stopped_short = journey.days[journey.days.size - 1].dusk().spots.all(spot => spot.x < 1300)
   expect journey.ran_out()
-    == (hay < 0 or is_short or steps_taken(sample_season(seed), journey) == 0)
-  expect journey.days.any(day => day.fell_short()) == (hay >= 0 and is_short)
+    == (hay < 0 or stopped_short or steps_taken(sample_season(seed), journey) == 0)
+  expect journey.days.any(day => day.run_out == :no_hay) == (hay < 0)
+  expect journey.days.any(day => day.run_out == :short_of_pasture) == (hay >= 0 and stopped_short)
   expect hay < 0 or journey.days.size == 12
 }
 
@@ -51,7 +52,8 @@ test "with hay to spare, a town that stands still runs out on the twelfth night"
 test "so does one that walks, but stops short of the pasture" {
   dawdler = entry.read("Dawdle\nif bakery and frost within 100 and morning: march\nrest", [])
   journey = travel(sample_season(1), :entered(dawdler), 99)
-  expect journey.days.find_where(day => day.ran_out()) == 11 and journey.days[11].fell_short()
+  expect journey.days.find_where(day => day.ran_out()) == 11
+  expect journey.days[11].run_out == :short_of_pasture
   expect journey.days[11].dusk().spots.all(spot => spot.x < pasture)
 }
 
@@ -59,7 +61,7 @@ test "and so does one that stands still, even if whims carry it into the pasture
   journey = travel(wayward_season(), :entered(entry.read("Sit tight\nrest", [])), 99)
   expect journey.days.find_where(day => day.ran_out()) == 11 and journey.days[11].hay > 0
   expect journey.days[11].dusk().spots.any(spot => spot.x >= pasture)
-  expect not journey.days[11].fell_short()
+  expect journey.days[11].run_out == :stood_still
 }
 
 test "more hay never ends a journey sooner, and changes nothing but the hay" (
@@ -71,8 +73,19 @@ test "more hay never ends a journey sooner, and changes nothing but the hay" (
   less = travel(sample_season(seed), habit, min(one, other))
   more = travel(sample_season(seed), habit, max(one, other))
   expect less.days.size <= more.days.size and (less.ran_out() or not more.ran_out())
+  has_walked = steps_taken(sample_season(seed), less) > 0
   for number, day in less.days {
-    expect more.days[number] == Day { ..day, hay: day.hay + (one - other).abs() }
+    hay = day.hay + (one - other).abs()
+
+    // A town that's saved by the extra hay is still judged on the same walk.
+    is_saved = day.hay < 0 <= hay
+    run_out = if is_saved {
+      run_out_reason(number, hay, day.dusk(), has_walked)
+    } else {
+      day.run_out
+    }
+
+    expect more.days[number] == Day { ..day, hay, run_out }
   }
 }
 

@@ -165,8 +165,8 @@ test "--hay 6 prints and draws the same as no --hay" with scenarios {
   })
 }
 
-test "a town may eat its last bale and win, but runs out if it's one short" with scenarios {
-  (hay, file) = each((10, "last-bale.txt"), (9, "one-bale-short.txt"))
+test "a town may eat its last bale and win, but runs out with one fewer" with scenarios {
+  (hay, file) = each((10, "last-bale.txt"), (9, "one-bale-too-few.txt"))
   expect_printed("--seed 1 --watch miss --watch middle --hay {hay}", file)
 }
 
@@ -187,7 +187,7 @@ test "one house in the pasture is enough, and with none the note says so if the 
     ("--seed 21 --hay 15 --watch slowest --watch middle", "one-in-pasture.txt"),
     ("--seed 3 --hay 99 --watch nice", "stay-hay-99.txt"),
     ("--seed 56 --hay 15 --watch slowest --watch miss", "short-on-last-bale.txt"),
-    ("--seed 56 --hay 14 --watch slowest --watch miss", "short-of-both.txt"),
+    ("--seed 56 --hay 14 --watch slowest --watch miss", "no-hay-or-pasture.txt"),
   )
 
   expect_printed(args, file)

@@ -58,7 +58,7 @@ spec fn is_hollow_lead(note: Note, game: Match) -> Bool {
 // Whether a town has run out by the night of this day.
 spec fn has_run_out(game: Match, side: Side, day: Int) -> Bool {
   days = game.journey(side).days
-  days[..(day + 1).clamp(0, days.size)].any(night => night.hay < 0 or night.is_grazed_bare)
+  days[..(day + 1).clamp(0, days.size)].any(night => night.hay < 0 or night.run_out is not none)
 }
 
 fn observations(game: Match, day: Size) -> List<Note> {
@@ -136,7 +136,7 @@ fn about(sighting: Sighting) -> (Topic, List<town.Resident>) {
     :nobody_alone => (:nobody_alone, [])
     :took_lead(_, _) => (:took_lead, [])
     :ate_hay(_, _) => (:ate_hay, [])
-    :ran_out | :fell_short => (:ran_out, [])
+    :ran_out | :short_of_pasture => (:ran_out, [])
     :tally(_) => (:tally, [])
   }
 }

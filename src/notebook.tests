@@ -24,15 +24,16 @@ test "any match gets a true note for each day, and running out is never passed o
     if trip.ran_out() {
       note = book.notes[trip.days.size - 1]
       night = game.journey(note.side).days[note.day]
-      is_short = night.hay >= 0 and night.dusk().spots.all(spot => spot.x < 1300)
-      expect note.sighting == if is_short { Sighting.fell_short } else { Sighting.ran_out }
+      stopped_short = night.hay >= 0 and night.dusk().spots.all(spot => spot.x < 1300)
+      expect note.sighting
+        == if stopped_short { Sighting.short_of_pasture } else { Sighting.ran_out }
     }
   }
 }
 
 test "a town that stood still is noted as running out, though it has hay left" {
   game = contest.play(sample_season(1), :middle, :stay, 99)
-  expect write(game).notes[11] == Note { day: 11, side: :red, sighting: :fell_short }
+  expect write(game).notes[11] == Note { day: 11, side: :red, sighting: :short_of_pasture }
   expect scene(game, :blue, 11).rival_ran_out and not scene(game, :blue, 10).rival_ran_out
 }
 
@@ -161,7 +162,7 @@ test "once she's partial, she prefers her favourite's good news and its rival's 
     :rained_off(pair),
     :ate_hay(1, 5),
     :ran_out,
-    :fell_short,
+    :short_of_pasture,
   ]
 
   for sighting in good + bad {
@@ -184,7 +185,7 @@ test "twelve of her longest notes fit on the page, below the standings of ten ha
     :near_miss(pair, 3),
     :first_supper(pair),
     :strayed(:post, :south),
-    :fell_short,
+    :short_of_pasture,
   )
 
   side = each(Side.all)

@@ -4,7 +4,7 @@ import ./contest { Match, Side }
 import ./evening
 import ./ground
 import ./house
-import ./journey { Journey, frost_line }
+import ./journey { Journey, RunOut, frost_line }
 import ./timeline { Track, dawn, dusk, hour_start, lamps_lit }
 import ./town { Resident, Spot }
 
@@ -37,7 +37,7 @@ pub fn draw(game: Match, side: Side) -> Html {
     {evening.street_plans(game.journey(side))}
     {Resident.all.map(who => house.draw(game, side, who))}
     {evening.lanterns(game.journey(side))}
-    {out_of_grazing(game, side)}
+    {run_out_stamp(game, side)}
     </svg>
     {skies(game.journey(side), game.length())}
     <rect class="pencil" width="{width}" height="{height}" opacity=".6"/>
@@ -84,13 +84,17 @@ fn frame(spots: [Spot]) -> List<Int> {
   [(west + east - across) / 2, view_middle - down / 2, across, down]
 }
 
-fn out_of_grazing(game: Match, side: Side) -> Html {
+fn run_out_stamp(game: Match, side: Side) -> Html {
   trip = game.journey(side)
-  if not trip.ran_out() { return "" }
   night = trip.days.size - 1
-  words = if trip.days[night].fell_short() { "short of the pasture" } else { "out of grazing" }
-  text = stamp(words, trip.days[night].dusk(), days_frame(game, side, night))
+  reason = trip.days[night].run_out else return ""
+  text = stamp(stamp_words(reason), trip.days[night].dusk(), days_frame(game, side, night))
   timeline.shown(lamps_lit(night), none, text, 400)
+}
+
+table stamp_words(reason: RunOut) -> Str {
+  :no_hay or :stood_still => "out of grazing"
+  :short_of_pasture       => "short of the pasture"
 }
 
 // Goes along the foot of the sheet, wherever that's furthest from the houses. If they leave no room

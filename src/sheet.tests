@@ -167,7 +167,7 @@ test "from the night that a town runs out, and only then, its sheet says so, cle
 
 fn stamp_for(day: journey.Day) -> Str? {
   if day.hay < 0 { return "out of grazing" }
-  if not day.is_grazed_bare { return none }
+  if not day.ran_out() { return none }
   if day.dusk().spots.any(spot => spot.x >= 1300) {
     "out of grazing"
   } else {

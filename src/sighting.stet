@@ -22,7 +22,7 @@ pub type Sighting =
   | took_lead(score: Int, rival_score: Int)
   | ate_hay(bales: Int, left: Int)
   | ran_out
-  | fell_short
+  | short_of_pasture
   | tally(suppers: Int)
 
 pub table Way | sign: Int {
@@ -51,7 +51,12 @@ pub fn Scene.sightings(self) -> List<Sighting> {
 fn Scene.guesses(self) -> List<Sighting> {
   claim result.size > 0 and result[0] == :tally(@today().suppers.size)
 
-  var all: List<Sighting> = [:tally(@today().suppers.size), :nobody_alone, :ran_out, :fell_short]
+  var all: List<Sighting> = [
+    :tally(@today().suppers.size),
+    :nobody_alone,
+    :ran_out,
+    :short_of_pasture,
+  ]
   all.push(:took_lead(@days.sum(day => day.suppers.size), @rival_score))
   for bales in 1..=house_count { all.push(:ate_hay(bales, @today().hay)) }
   for who in Resident.all {
@@ -120,8 +125,8 @@ pub fn Scene.happened(self, sighting: Sighting) -> Bool {
       and earlier.sum(day => day.suppers.size) < @rival_score_before
     :ate_hay(bales, left) =>
       bales == journey.bales_needed(dusk, number) and left == today.hay and left >= 0
-    :ran_out => today.ran_out() and not today.fell_short()
-    :fell_short => today.fell_short()
+    :ran_out => today.run_out is some(:no_hay | :stood_still)
+    :short_of_pasture => today.run_out == :short_of_pasture
     :tally(suppers) => suppers == today.suppers.size
   }
 }
@@ -245,7 +250,7 @@ pub fn Sighting.sentence(self) -> Text {
     :ate_hay(bales, left) =>
       "Frost caught {counted(bales, "house")}. Hay left: {counted(left, "bale")}."
     :ran_out => "The grazing has run out."
-    :fell_short => "No house is in the pasture, so the grazing has run out."
+    :short_of_pasture => "No house is in the pasture, so the grazing has run out."
     :tally(suppers) => "I counted {counted(suppers, "supper")}."
   }
 }

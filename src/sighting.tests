@@ -149,8 +149,10 @@ test "the town as a whole" {
   expect said([day_at(row), feast], "lead", rival: (1, 6)) == ["Into the lead, 7 suppers to 6."]
   expect said([day_at(row), feast], "lead", rival: (1, 7)) == []
   expect said([feast, feast], "lead", rival: (1, 6)) == []
-  expect said([day_at(row), Day { ..feast, hay: -1 }], "lead", rival: (1, 6)) == []
-  expect said([day_at(row), Day { ..feast, is_grazed_bare: true }], "lead", rival: (1, 6)) == []
+  expect said([day_at(row), Day { ..feast, hay: -1, run_out: :no_hay }], "lead", rival: (1, 6))
+    == []
+  expect said([day_at(row), Day { ..feast, run_out: :short_of_pasture }], "lead", rival: (1, 6))
+    == []
 }
 
 test "hay and its end" {
@@ -158,8 +160,9 @@ test "hay and its end" {
   expect said([Day { ..behind, hay: 0 }], "Frost")
     == ["Frost caught one house. Hay left: no bales."]
   expect said([Day { ..behind, hay: 0 }], "run out") == []
-  expect said([Day { ..behind, hay: -1 }], "Frost") == []
-  expect said([Day { ..behind, hay: -1 }], "run out") == ["The grazing has run out."]
+  expect said([Day { ..behind, hay: -1, run_out: :no_hay }], "Frost") == []
+  expect said([Day { ..behind, hay: -1, run_out: :no_hay }], "run out")
+    == ["The grazing has run out."]
 }
 
 test "a town that runs out with hay that has lasted is told why, if no house is in the pasture" {
@@ -170,7 +173,9 @@ test "a town that runs out with hay that has lasted is told why, if no house is 
     (1300, 18, "The grazing has run out."),
   )
 
-  expect said([Day { ..day_at(bakery_at(x, 0)), hay, is_grazed_bare: true }], "run out") == [words]
+  dusk = bakery_at(x, 0)
+  run_out = journey.run_out_reason(11, hay, dusk, has_walked: false)
+  expect said([Day { ..day_at(dusk), hay, run_out }], "run out") == [words]
 }
 
 test "the hay left is in words up to twelve, and then in figures" {

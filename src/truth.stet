@@ -50,12 +50,12 @@ pub spec fn is_fact(sighting: Sighting, scene: Scene) -> Bool {
     :took_lead(score, rival_score) => score == suppers_shared(days, days.size)
       and score > rival_score == scene.rival_score
       and suppers_shared(days, last) < scene.rival_score_before
-      and not (days.any(day => day.hay < 0 or day.is_grazed_bare) or scene.rival_ran_out)
+      and not (days.any(day => day.hay < 0 or day.run_out is not none) or scene.rival_ran_out)
     :ate_hay(bales, left) => bales == caught(today.hours[7].plan, last) and left == today.hay >= 0
-    :ran_out =>
-      today.hay < 0 or (today.is_grazed_bare and any who: Resident { bed(today, who).x >= 1300 })
-    :fell_short => today.hay >= 0
-      and today.is_grazed_bare
+    :ran_out => today.hay < 0
+      or (today.run_out is not none and any who: Resident { bed(today, who).x >= 1300 })
+    :short_of_pasture => today.hay >= 0
+      and today.run_out is not none
       and every who: Resident { bed(today, who).x < 1300 }
     :tally(suppers) => suppers == today.suppers.size
   }

@@ -116,6 +116,8 @@ pub fn walk_day(
   for hour in 0..hours_per_day {
     invariant hours.size == hour and plan == if hour == 0 { dawn } else { hours[hour - 1].plan }
 
+    // Under "Stay where it's nice", the tortoises don't even have their whims, so nobody moves at
+    // all. Any other habit is only asked once a whim is over, even one that always says to rest.
     var aims = [Aim.rest; house_count]
     if habit != :stay {
       aims = array_of(house => {
