@@ -15,7 +15,11 @@ pub const usual_hay = 6
 const frost_pace = 112
 
 // Days are counted from 0, and the frost reaches the edge of the pasture on the last.
-pub fn frost_line(day: Int) -> Int { pasture - (day_count - 1 - day) * frost_pace }
+pub fn frost_line(day: Int) -> Int {
+  claim result == 68 + 112 * day
+
+  pasture - (day_count - 1 - day) * frost_pace
+}
 
 // How many tortoises the frost has caught. The numbers are written out again, so that a slip in the
 // constants above can't change the claims too.
@@ -165,18 +169,8 @@ pub fn travel(season: Season, habit: Habit, hay_store: Bales = usual_hay) -> Jou
 
   claim result.days.size == 12 or result.days[result.days.size - 1].hay < 0
 
-  // A town never runs out on a night when it's all ahead of the frost. With fewer bales than
-  // tortoises, it never survives one when it's all behind.
-  claim every number, day in result.days {
-    if day.dusk().spots.all(spot => spot.x >= frost_line(number)) { day.hay >= 0 }
-  }
-
-  claim every number, day in result.days {
-    is_all_behind = day.dusk().spots.all(spot => spot.x < frost_line(number))
-    if is_all_behind and hay_before(hay_store, result.days, number) < 8 { result.ran_out() }
-  }
-
-  // So a town that sets out with so few, and whose hay lasts, has reached the pasture.
+  // A town that sets out with fewer bales than tortoises can't survive a night when it's all behind
+  // the frost. So if its hay lasts, it has reached the pasture.
   claim if hay_store < 8 and result.days[result.days.size - 1].hay >= 0 {
     reached_pasture(result.days)
   }

@@ -99,15 +99,12 @@ pub fn closest(matches: [Match], watched: [Habit] = []) -> read Match {
   from matches
   require matches.any(game => game.features(watched))
   claim matches.has(result) and all_played(watched, result)
+
+  // None has fewer towns run out, so one that both finished is never passed over for a forfeit.
   claim every other in matches {
     if all_played(watched, other) {
       result.gap() <= other.gap() and towns_out(result) <= towns_out(other)
     }
-  }
-
-  // No match that both towns finished is passed over for a forfeit.
-  claim every other in matches {
-    if all_played(watched, other) and both_finished(other) { both_finished(result) }
   }
 
   // Of those in which as few towns ran out, none has a smaller margin, and none that ends as close
@@ -129,10 +126,6 @@ spec fn all_played(habits: [Habit], game: Match) -> Bool {
 
 spec fn towns_out(game: Match) -> Int {
   Int(game.journey(:blue).ran_out()) + Int(game.journey(:red).ran_out())
-}
-
-spec fn both_finished(game: Match) -> Bool {
-  not game.journey(:blue).ran_out() and not game.journey(:red).ran_out()
 }
 
 spec fn margin(game: Match) -> Int {
