@@ -49,7 +49,7 @@ test "with hay to spare, a town that stands still runs out on the twelfth night"
   expect days.find_where(day => day.ran_out()) == 11 and days[11].hay > 0
 }
 
-test "so does one that walks, but stops short of the pasture" {
+test "a town that walks, but stops short of the pasture, runs out on the twelfth night" {
   dawdler = entry.read("Dawdle\nif bakery and frost within 100 and morning: march\nrest", [])
   journey = travel(sample_season(1), :entered(dawdler), 99)
   expect journey.days.find_where(day => day.ran_out()) == 11
@@ -57,7 +57,7 @@ test "so does one that walks, but stops short of the pasture" {
   expect journey.days[11].dusk().spots.all(spot => spot.x < pasture)
 }
 
-test "and so does one that stands still, even if whims carry it into the pasture" {
+test "a town that stands still runs out, even if whims carry it into the pasture" {
   journey = travel(wayward_season(), :entered(entry.read("Sit tight\nrest", [])), 99)
   expect journey.days.find_where(day => day.ran_out()) == 11 and journey.days[11].hay > 0
   expect journey.days[11].dusk().spots.any(spot => spot.x >= pasture)

@@ -30,13 +30,13 @@ test "a name appears just as it was written, and stops short of whatever comes n
   expect_to_fit(:entered(Entrant { name, rules: [] }))
 }
 
-test "so does the longest name that can be made of any one character" {
+test "the longest name that can be made of any one character appears whole, and fits" {
   ascii = List.filled_by(94, at => "{Char(u8(33 + at))}")
   letter = each(ascii + ["亀", "🐢", "Ж", "\u{fdfd}", "\u{301}"])
   expect_to_fit(:entered(Entrant { name: letter.repeat(29), rules: [] }))
 }
 
-test "and one that looks like markup, or has a run of spaces" {
+test "a name that looks like markup, or has a run of spaces, appears as written, and fits" {
   name = each("Tea & <toast>", "</text>]]>&amp;\"", "Wide{" ".repeat(20)}apart")
   expect_to_fit(:entered(Entrant { name, rules: [] }))
 }

@@ -190,7 +190,7 @@ fn expect_clear(stamp: Mark, view: [Int], houses: [(Int, Int)]) {
   }
 }
 
-test "those words cover no label, however the town stands, even all along the foot of the sheet" (
+test "the stamp covers no label, however the town stands, even all along the foot of the sheet" (
   scattered: town.StreetPlan,
 ) {
   plan = each(
