@@ -1,6 +1,6 @@
 import ./habit { regulars }
 import ./journey { Bales, travel }
-import ./samples { sample_season }
+import ./samples { marcher, sample_season }
 
 fn entered(rules: Str) -> Habit { :entered(read("Mine\n{rules}", regulars)) }
 
@@ -112,7 +112,7 @@ test "a name has up to 29 characters, however many bytes they take" {
 
 test "a name that can't be printed, or is another habit's, is refused" {
   name = each("a\tb", "a\u{1b}[2J", "a\u{202e}b", "a\u{ffff}", "make FOR the middle", "CAFE\u{301}")
-  others = regulars[..] + [Habit.entered(Entrant { name: "Café", rules: [] })]
+  others = regulars[..] + [marcher("Café")]
   expect read("\n{name}\nmarch", others) fails Mistake { line: 2, .. }
 }
 

@@ -1,6 +1,6 @@
 import ./habit { Entrant }
 import ./rule
-import ./samples { sample_season }
+import ./samples { marcher, sample_season }
 
 test "every two habits meet once, in a town with the same friendships" {
   matches = League(each(u64(0), u64.max_value())).matches
@@ -78,7 +78,7 @@ test "each entrant plays red against every habit before it, and changes no earli
 test "every town sets out with the league's hay, entrants included" {
   hay = each(0, 7, 99)
   var played = League(1, hay)
-  played.enter(:entered(Entrant { name: "Onward", rules: [] }))
+  played.enter(marcher("Onward"))
 
   // The frost catches nobody on the first night.
   expect played.matches.all(game => Side.all.all(side => game.journey(side).days[0].hay == hay))
@@ -87,7 +87,7 @@ test "every town sets out with the league's hay, entrants included" {
 test "the hay doesn't change the seasons that are dealt" {
   seasons = [6, each(0, 99)].map(hay => {
     var played = League(1, hay)
-    played.enter(:entered(Entrant { name: "Onward", rules: [] }))
+    played.enter(marcher("Onward"))
     played.matches.map(game => game.season)
   })
 
@@ -95,7 +95,7 @@ test "the hay doesn't change the seasons that are dealt" {
 }
 
 test "habits that are level on points and suppers stay in the order that they entered" {
-  entrants = ["Zed", "Abe"].map(name => Habit.entered(Entrant { name, rules: [] }))
+  entrants = ["Zed", "Abe"].map(name => marcher(name))
   habits = regulars[..] + entrants
   expect standings(habits, []).map(row => row.habit) == habits
 }

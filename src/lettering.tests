@@ -1,10 +1,10 @@
 import ./contest
 import ./fonts { Font }
-import ./habit { Entrant, Habit, Name, regulars }
+import ./habit { Habit, Name, regulars }
 import ./league { Standing }
 import ./notebook
 import ./page
-import ./samples { sample_season }
+import ./samples { marcher, sample_season }
 import ./viewer { Picture }
 
 // On a page where this habit wins, its name is in its heading, the verdict and the standings.
@@ -27,18 +27,18 @@ fn expect_to_fit(habit: Habit) {
 }
 
 test "a name appears just as it was written, and stops short of whatever comes next" (name: Name) {
-  expect_to_fit(:entered(Entrant { name, rules: [] }))
+  expect_to_fit(marcher(name))
 }
 
 test "the longest name that can be made of any one character appears whole, and fits" {
   ascii = List.filled_by(94, at => "{Char(u8(33 + at))}")
   letter = each(ascii + ["亀", "🐢", "Ж", "\u{fdfd}", "\u{301}"])
-  expect_to_fit(:entered(Entrant { name: letter.repeat(29), rules: [] }))
+  expect_to_fit(marcher(letter.repeat(29)))
 }
 
 test "a name that looks like markup, or has a run of spaces, appears as written, and fits" {
   name = each("Tea & <toast>", "</text>]]>&amp;\"", "Wide{" ".repeat(20)}apart")
-  expect_to_fit(:entered(Entrant { name, rules: [] }))
+  expect_to_fit(marcher(name))
 }
 
 test "a pile of accents is cut off before the next row, but a letter with two isn't" {

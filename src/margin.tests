@@ -1,6 +1,6 @@
-import ./habit { Entrant, Habit, regulars }
+import ./habit { Habit, regulars }
 import ./page
-import ./samples { sample_season }
+import ./samples { marcher, sample_season }
 import ./timeline { dawn }
 import ./viewer { Mark, Picture, page_of, pencil, sheet_of }
 
@@ -127,7 +127,7 @@ test "each number of the standings is under its own heading, and the two sides a
 }
 
 test "the standings show every habit, and the notes and the key go below them, in turn" {
-  entrants = ["One", "Two", "Three"].map(name => Habit.entered(Entrant { name, rules: [] }))
+  entrants = ["One", "Two", "Three"].map(name => marcher(name))
   habits = regulars[..] + entrants[..each(0..=3)]
   game = contest.play(sample_season(1), :slowest, :middle)
   rows = league.standings(habits, [game])

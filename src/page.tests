@@ -1,8 +1,8 @@
 import ./fonts { expect_uncrowded }
-import ./habit { Entrant, Habit, regulars }
+import ./habit { Habit, regulars }
 import ./journey { Bales }
 import ./league { Standing }
-import ./samples { sample_season }
+import ./samples { marcher, sample_season }
 import ./timeline { dawn, loop_ms }
 import ./viewer { Mark, Picture, page_of }
 
@@ -68,8 +68,7 @@ test "no writing outside the sheets touches any other or leaves the page, on any
   red: Habit,
   hay: Bales,
 ) {
-  widest =
-    ["W", "M", "亀"].map(letter => Habit.entered(Entrant { name: letter.repeat(29), rules: [] }))
+  widest = ["W", "M", "亀"].map(letter => marcher(letter.repeat(29)))
   (habits, one, other) = each((regulars[..], blue, red), (regulars[..] + widest, widest[0], red))
   game = contest.play(sample_season(seed), one, other, hay)
 

@@ -1,13 +1,4 @@
-import ./fixed { array_of }
-import ./town { Spot, StreetPlan }
-
-// The houses stand in a row, 70 paces apart, from the bakery in the west to the beekeeper.
-const row = StreetPlan { spots: array_of(house => Spot { x: house * 70, y: 0 }) }
-const friends = [Resident.beekeeper, Resident.library]
-
-fn from(me: Resident) -> Outlook {
-  Outlook { me, hour: 0, weather: :fine, frost: 100, now: row, last_night: row, friends }
-}
+import ./samples { houses_in_a_row, seen_from }
 
 fn when(fact: Fact, action: Action) -> Rule { Rule { conditions: [Condition { fact }], action } }
 
@@ -17,41 +8,41 @@ test "the first rule that holds and is possible is obeyed, and failing that a ho
     Rule { action: :follow(:house(:bakery)) },
     when(:am(:beekeeper), :gather),
   ]
-  expect obey(rules, Outlook { ..from(:post), weather: :rain }) == :rest
-  expect obey(rules, from(:post)) == :follow(:bakery)
-  expect obey(rules, from(:beekeeper)) == :gather
-  expect obey(rules, from(:bakery)) == :march
-  expect obey([], from(:post)) == :march
+  expect obey(rules, Outlook { ..seen_from(:post), weather: :rain }) == :rest
+  expect obey(rules, seen_from(:post)) == :follow(:bakery)
+  expect obey(rules, seen_from(:beekeeper)) == :gather
+  expect obey(rules, seen_from(:bakery)) == :march
+  expect obey([], seen_from(:post)) == :march
 }
 
 test "every condition has to hold, and one that's negated has to be false" {
   conditions = [Condition { fact: :morning }, Condition { fact: :am(:post), is_negated: true }]
   rules = [Rule { conditions, action: :rest }]
-  expect obey(rules, Outlook { ..from(:twins), hour: 3 }) == :rest
-  expect obey(rules, Outlook { ..from(:twins), hour: 4 }) == :march
-  expect obey(rules, from(:post)) == :march
+  expect obey(rules, Outlook { ..seen_from(:twins), hour: 3 }) == :rest
+  expect obey(rules, Outlook { ..seen_from(:twins), hour: 4 }) == :march
+  expect obey(rules, seen_from(:post)) == :march
 }
 
 test "behind means more than so many paces further west, and is false for nobody" {
-  expect Fact.behind(:house(:bakery), 209).holds(from(:post))
-  expect not Fact.behind(:house(:bakery), 210).holds(from(:post))
-  expect not Fact.behind(:house(:twins), 0).holds(from(:post))
-  expect not Fact.behind(:house(:bakery), 0).holds(from(:beekeeper))
+  expect Fact.behind(:house(:bakery), 209).holds(seen_from(:post))
+  expect not Fact.behind(:house(:bakery), 210).holds(seen_from(:post))
+  expect not Fact.behind(:house(:twins), 0).holds(seen_from(:post))
+  expect not Fact.behind(:house(:bakery), 0).holds(seen_from(:beekeeper))
 }
 
 test "the frost is within so many paces of a house that's that far east of it, or is west of it" {
-  expect Fact.frost_within(110).holds(from(:post))
-  expect not Fact.frost_within(109).holds(from(:post))
-  expect Fact.frost_within(0).holds(from(:bakery))
+  expect Fact.frost_within(110).holds(seen_from(:post))
+  expect not Fact.frost_within(109).holds(seen_from(:post))
+  expect Fact.frost_within(0).holds(seen_from(:bakery))
 }
 
 test "a house can wait for one that's ahead, but never for itself" {
-  expect obey([Rule { action: :wait_for(:hindmost) }], from(:bakery)) == :wait_for(:widower)
-  expect obey([Rule { action: :wait_for(:house(:bakery)) }], from(:bakery)) == :march
+  expect obey([Rule { action: :wait_for(:hindmost) }], seen_from(:bakery)) == :wait_for(:widower)
+  expect obey([Rule { action: :wait_for(:house(:bakery)) }], seen_from(:bakery)) == :march
 }
 
 test "with nobody in sight, a house can only march or rest" (me: Resident, who: Who) {
-  apart = StreetPlan { spots: array_of(house => Spot { x: house * 111, y: 0 }) }
+  apart = houses_in_a_row(111)
   rules = [Action.gather, :follow(who), :wait_for(who), :rest].map(action => Rule { action })
-  expect obey(rules, Outlook { ..from(me), weather: :fog, now: apart }) == :rest
+  expect obey(rules, Outlook { ..seen_from(me), weather: :fog, now: apart }) == :rest
 }

@@ -1,6 +1,9 @@
 // Helpers that several modules' tests share.
 import random
+import ./fixed { array_of }
+import ./habit { Entrant, Habit, Name, Outlook }
 import ./season { Season, make_friends }
+import ./town { Resident, Spot, StreetPlan }
 
 pub fn sample_season(seed: u32) -> Season {
   var rng = random.new(seed)
@@ -16,4 +19,20 @@ pub fn wayward_season() -> Season {
   }
 
   season
+}
+
+// An entrant with no rules, which just marches.
+pub fn marcher(take name: Name) -> Habit { :entered(Entrant { name, rules: [] }) }
+
+// The houses stand this many paces apart, from the bakery in the west to the beekeeper.
+pub fn houses_in_a_row(paces: Int = 70) -> StreetPlan {
+  StreetPlan { spots: array_of(house => Spot { x: house * paces, y: 0 }) }
+}
+
+const friends = [Resident.beekeeper, Resident.library]
+
+// What a house in that row knows, first thing on a fine morning.
+pub fn seen_from(me: Resident) -> Outlook {
+  row = houses_in_a_row()
+  Outlook { me, hour: 0, weather: :fine, frost: 100, now: row, last_night: row, friends }
 }

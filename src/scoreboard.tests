@@ -1,6 +1,6 @@
-import ./habit { Entrant, Habit }
+import ./habit { Habit }
 import ./journey { Bales }
-import ./samples { sample_season }
+import ./samples { marcher, sample_season }
 import ./timeline { dusk, loop_ms }
 import ./viewer { Mark, page_of, sheet_of }
 
@@ -105,7 +105,7 @@ test "up to six bales are drawn one by one, and more are counted, down to 0" {
 }
 
 test "a habit whose name is a number has its hay shown like any other" {
-  (numbered, hay) = (Habit.entered(Entrant { name: "1", rules: [] }), each(0, 7))
+  (numbered, hay) = (marcher("1"), each(0, 7))
   expect_hay_shown(contest.play(sample_season(0), numbered, :lunch, hay), hay)
 }
 

@@ -1,17 +1,16 @@
-import ./habit { Entrant, regulars }
-
-fn named(name: Str) -> Habit { :entered(Entrant { name, rules: [] }) }
+import ./habit { regulars }
+import ./samples { marcher }
 
 fn ten_habits() -> List<Habit> {
-  regulars[..] + [named("Bread"), named("Café"), named("Plain")]
+  regulars[..] + [marcher("Bread"), marcher("Café"), marcher("Plain")]
 }
 
 test "a whole name is preferred to a part of one, and case is ignored" {
   (text, habit) = each(
-    ("BREAD", named("Bread")),
+    ("BREAD", marcher("Bread")),
     (" bread", Habit.bread),
     ("Slowest", Habit.slowest),
-    ("FÉ", named("Café")),
+    ("FÉ", marcher("Café")),
   )
 
   expect watched(ten_habits(), [text]) == [habit]
@@ -19,7 +18,7 @@ test "a whole name is preferred to a part of one, and case is ignored" {
 
 test "the last entrant is watched, unless others are asked for" {
   expect watched(regulars, []) == []
-  expect watched(ten_habits(), []) == [named("Plain")]
+  expect watched(ten_habits(), []) == [marcher("Plain")]
   expect watched(ten_habits(), ["nice", "lunch"]) == [:stay, :lunch]
 }
 
