@@ -1,18 +1,15 @@
 import ./contest
 import ./fonts { Font }
 import ./habit { Habit, Name, regulars }
-import ./league { Standing }
 import ./notebook
-import ./page
-import ./samples { marcher, sample_season }
-import ./viewer { Picture }
+import ./samples { marcher, sample_season, widest_row }
+import ./viewer { Picture, page_of, page_with }
 
 // On a page where this habit wins, its name is in its heading, the verdict and the standings.
 fn expect_to_fit(habit: Habit) {
   game = contest.play(sample_season(1), habit, :stay)
   book = notebook.write(game)
-  rows = [Standing { habit, won: 9, drew: 9, lost: 9, ran_out: 9, suppers: 1404 }]
-  texts = Picture(page.draw(game, book, rows, 0)).at(none).filter(mark => mark.tag.name == "text")
+  texts = page_with(game, [widest_row(habit)]).at(none).filter(mark => mark.tag.name == "text")
   named = texts.filter(mark => mark.get("xml:space") == "preserve" and mark.colour != :red)
   [heading, verdict, row] = named.filter(mark => mark.text != "") else panic("there are three")
   expect heading.text == habit.title() and row.text == habit.title()
@@ -53,6 +50,6 @@ test "a pile of accents is cut off before the next row, but a letter with two is
 test "the regular habits' names fit at full size" {
   habit = each(regulars)
   game = contest.play(sample_season(1), habit, habit)
-  names = viewer.page_of(game).at(none).filter(mark => mark.text == habit.title())
+  names = page_of(game).at(none).filter(mark => mark.text == habit.title())
   expect names.map(name => name.number("font-size")) == [22.0, 22.0, 15.0]
 }

@@ -1,8 +1,7 @@
 // These tests run the real main on a simulated machine.
 import server/scenarios { CommandResult, read_file, run_command, write_file }
 import ./fonts { Font }
-import ./timeline { dawn }
-import ./viewer { Picture, sheet_of }
+import ./viewer { Picture, after_supper, sheet_of }
 
 fn with_tool(scene: fn()) { scenarios.run(main, autostart: false, scene) }
 
@@ -324,7 +323,7 @@ test "with no options, 92 trails can be seen on blue's sheet, and 93 on red's" w
     picture = saved_picture("")
     var sheets = List<Text>()
     for day in 0..12 {
-      trails = picture.at(dawn(day + 1) - 1).filter(mark => mark.is_visible_trail())
+      trails = picture.at(after_supper(day)).filter(mark => mark.is_visible_trail())
       sheets.extend(trails.map(trail => trail.section))
     }
 
@@ -347,7 +346,7 @@ test "on seed 3's last night, only one trail stands out in the town that stayed"
 test "seed 39 begins with a blue note that points up, then a red one, down" with scenarios {
   with_tool(() => {
     picture = saved_picture("--seed 39")
-    marks = picture.at(dawn(2) - 1)
+    marks = picture.at(after_supper(1))
     expect sheet_of(marks, :blue).y < sheet_of(marks, :red).y
     expect picture.read_note(0) == (:blue, :up)
     expect picture.read_note(1) == (:red, :down)
@@ -357,7 +356,7 @@ test "seed 39 begins with a blue note that points up, then a red one, down" with
 test "when seed 26's red bakery halts on day ten, the valley's end is in view" with scenarios {
   with_tool(() => {
     picture = saved_picture("--seed 26")
-    marks = picture.at(each<Int?>(dawn(10) - 1, none))
+    marks = picture.at(each<Int?>(after_supper(9), none))
     bakery = marks.first_where(mark => mark.colour == :red and mark.get("data-house") == "bakery")
     expect bakery is some(house) and house.x >= 1990
     [left, _, across, _] = sheet_of(marks, :red).points else panic("it has a viewBox")

@@ -1,8 +1,6 @@
 import ./habit { Habit, regulars }
-import ./page
 import ./samples { marcher, sample_season }
-import ./timeline { dawn }
-import ./viewer { Mark, Picture, page_of, pencil, sheet_of }
+import ./viewer { Mark, Picture, after_supper, page_of, page_with, pencil, sheet_of }
 
 test "every note is written out whole, and they all fit in the margin" (
   seed: u32,
@@ -74,7 +72,7 @@ test "a note appears on its own night and stays, in its town's colour and pointi
 
     // Until the suppers have been had, there's nothing to say of the day.
     expect entries(picture.at(suppertime(day))).size == day
-    marks = picture.at(dawn(day + 1) - 1)
+    marks = picture.at(after_supper(day))
     written = entries(marks)
     expect written.size == day + 1
     for at, entry in written {
@@ -131,7 +129,7 @@ test "the standings show every habit, and the notes and the key go below them, i
   habits = regulars[..] + entrants[..each(0..=3)]
   game = contest.play(sample_season(1), :slowest, :middle)
   rows = league.standings(habits, [game])
-  marks = Picture(page.draw(game, notebook.write(game), rows, 0)).at(none)
+  marks = page_with(game, rows).at(none)
   lines = marks.filter(mark => mark.tag.name == "text" and mark.x == 1028 and mark.text != "")
   expect lines[..habits.size + 2].map(line => line.text)
     == ["Standings"] + rows.map(row => row.habit.title()) + ["Observations"]

@@ -1,9 +1,8 @@
 import ./fonts { expect_uncrowded }
 import ./habit { Habit }
 import ./league
-import ./page
 import ./samples { sample_season }
-import ./viewer { Picture }
+import ./viewer { page_with }
 
 test "any match gets a true note for each day, and running out is never passed over" (
   seed: u32,
@@ -196,5 +195,5 @@ test "twelve of her longest notes fit on the page, below the standings of ten ha
 
   game = contest.play(sample_season(1), :slowest, :middle)
   rows = league.standings(List.filled(10, Habit.slowest), [game])
-  expect_uncrowded(Picture(page.draw(game, book, rows, 0)), none)
+  expect_uncrowded(page_with(game, rows, book), none)
 }

@@ -1,10 +1,9 @@
 import ./fonts { expect_uncrowded }
 import ./habit { Habit, regulars }
 import ./journey { Bales }
-import ./league { Standing }
-import ./samples { marcher, sample_season }
-import ./timeline { dawn, loop_ms }
-import ./viewer { Mark, Picture, page_of }
+import ./samples { marcher, sample_season, widest_row }
+import ./timeline { loop_ms }
+import ./viewer { Mark, Picture, after_supper, page_of, page_with }
 
 test "any match can be drawn, with its standings, notes and verdict, however early it ends" (
   seed: u32,
@@ -39,7 +38,7 @@ test "the replay ends on the last night just as it was, with only the verdict ad
 ) {
   game = contest.play(sample_season(seed), blue, red)
   picture = page_of(game)
-  night = picture.at(dawn(game.length()) - 1).filter(mark => is_scenery(mark))
+  night = picture.at(after_supper(game.length() - 1)).filter(mark => is_scenery(mark))
   ending = picture.at(loop_ms - 1).filter(mark => is_scenery(mark))
   expect ending.size == night.size
   for at, mark in ending { expect mark == night[at] }
@@ -71,11 +70,7 @@ test "no writing outside the sheets touches any other or leaves the page, on any
   widest = ["W", "M", "亀"].map(letter => marcher(letter.repeat(29)))
   (habits, one, other) = each((regulars[..], blue, red), (regulars[..] + widest, widest[0], red))
   game = contest.play(sample_season(seed), one, other, hay)
-
-  // No habit can have bigger numbers than these.
-  rows =
-    habits.map(habit => Standing { habit, won: 9, drew: 9, lost: 9, ran_out: 9, suppers: 1404 })
-  picture = Picture(draw(game, notebook.write(game), rows, u64.max_value()))
+  picture = page_with(game, habits.map(widest_row), seed: u64.max_value())
   expect_uncrowded(picture, none)
-  for day in 0..game.length() { expect_uncrowded(picture, dawn(day + 1) - 1) }
+  for day in 0..game.length() { expect_uncrowded(picture, after_supper(day)) }
 }

@@ -2,6 +2,7 @@
 import random
 import ./fixed { array_of }
 import ./habit { Entrant, Habit, Name, Outlook }
+import ./league { Standing }
 import ./season { Season, make_friends }
 import ./town { Resident, Spot, StreetPlan }
 
@@ -23,6 +24,11 @@ pub fn wayward_season() -> Season {
 
 // An entrant with no rules, which just marches.
 pub fn marcher(take name: Name) -> Habit { :entered(Entrant { name, rules: [] }) }
+
+// No habit can have bigger numbers than these.
+pub fn widest_row(habit: Habit) -> Standing {
+  Standing { habit, won: 9, drew: 9, lost: 9, ran_out: 9, suppers: 1404 }
+}
 
 // The houses stand this many paces apart, from the bakery in the west to the beekeeper.
 pub fn houses_in_a_row(paces: Int = 70) -> StreetPlan {

@@ -1,8 +1,8 @@
 import ./habit { Habit }
 import ./journey { Bales }
 import ./samples { marcher, sample_season }
-import ./timeline { dusk, loop_ms }
-import ./viewer { Mark, page_of, sheet_of }
+import ./timeline { loop_ms }
+import ./viewer { Mark, after_supper, before_supper, page_of, sheet_of }
 
 // What's written just above a town's sheet, in any colour.
 fn heading_of(marks: [Mark], side: Side) -> List<Mark> {
@@ -16,11 +16,6 @@ fn texts(marks: [Mark]) -> List<Text> {
 
 // A habit's name may be in brackets too, but that's at the sheet's left edge.
 fn is_endearment(mark: Mark) -> Bool { mark.text.starts_with("(") and mark.x > 100 }
-
-// A moment when a day's walk is over and nobody has set out to supper, and one when they've all
-// arrived.
-fn before_supper(day: Int) -> Int { dusk(day) }
-fn after_supper(day: Int) -> Int { dawn(day + 1) - 1 }
 
 test "each sheet is headed with its own habit, hay and running total, in its own colour" (
   seed: u32,
@@ -54,7 +49,7 @@ fn expect_hay_shown(game: Match, hay_store: Int) {
   picture = page_of(game)
   var moments: List<(Int?, Int)> = [(0, 0), (loop_ms - 1, 12), (none, 12)]
   for day in 0..game.length() {
-    moments.extend([(dusk(day), day), (suppertime(day), day + 1)])
+    moments.extend([(before_supper(day), day), (suppertime(day), day + 1)])
   }
 
   for (moment, nights) in moments {

@@ -3,7 +3,7 @@ import ./habit { Entrant, Habit }
 import ./rule { Rule }
 import ./samples { sample_season, wayward_season }
 import ./season { Weather }
-import ./viewer { Mark, Picture, page_of, sheet_of }
+import ./viewer { Mark, Picture, after_supper, before_supper, page_of, sheet_of }
 
 test "the frame shows every house whole, however scattered the town" (plan: town.StreetPlan) {
   view = frame(plan.spots)
@@ -63,7 +63,7 @@ test "each night, a sheet shows its own town, the frost, and the lights of that 
   picture = page_of(game)
   for number in 0..game.length() {
     noon = picture.at(hour_start(number, 4))
-    night = picture.at(dawn(number + 1) - 1)
+    night = picture.at(after_supper(number))
     for side in Side.all {
       // A town that has run out stays as it was on its last night.
       days = game.journey(side).days
@@ -111,7 +111,7 @@ test "earlier nights' trails stay on the paper, and all together are no darker t
   picture = page_of(game)
   var earlier = Side.all.map(_ => Set<List<Int>>())
   for number in 0..game.length() {
-    for (ms, darkest) in [(hour_start(number, 4), 65), (dawn(number + 1) - 1, 40)] {
+    for (ms, darkest) in [(hour_start(number, 4), 65), (after_supper(number), 40)] {
       lines = picture.at(ms).filter(mark => mark.tag.name == "polyline")
       for at, side in Side.all {
         if number >= game.journey(side).days.size { continue }
@@ -146,7 +146,7 @@ test "from the night that a town runs out, and only then, its sheet says so, cle
   // Each moment, and how many nights have come by then.
   var moments: List<(Int?, Int)> = [(none, 12), (timeline.loop_ms - 1, 12)]
   for day in 0..game.length() {
-    moments.extend([(dusk(day), day), (timeline.suppertime(day), day + 1)])
+    moments.extend([(before_supper(day), day), (timeline.suppertime(day), day + 1)])
   }
 
   for (moment, nights) in moments {
@@ -279,7 +279,7 @@ test "a house that has reached the valley's end is seen to have, by day, by nigh
         moments.push(hour_start(number, hour + 1))
       }
 
-      if is_at_end(day.dusk()) { moments.push(dawn(number + 1) - 1) }
+      if is_at_end(day.dusk()) { moments.push(after_supper(number)) }
     }
 
     if is_at_end(days[days.size - 1].dusk()) { moments.push(none) }

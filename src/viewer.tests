@@ -3,16 +3,30 @@ import colors { Color }
 import html
 import ./contest { Match, Side }
 import ./habit { regulars }
-import ./league
-import ./notebook
+import ./league { Standing }
+import ./notebook { Notebook }
 import ./outline { points_of }
 import ./page
 import ./style { Style, Stylesheet }
+import ./timeline { dawn, dusk }
 
 // The whole page for a match, so that its tests also cover how the parts are put together.
-pub fn page_of(game: Match) -> Picture {
-  Picture(page.draw(game, notebook.write(game), league.standings(regulars, [game]), 0))
+pub fn page_of(game: Match) -> Picture { page_with(game, league.standings(regulars, [game])) }
+
+// The same, with standings of the test's choosing, and perhaps its own notes or seed.
+pub fn page_with(
+  game: Match,
+  rows: [Standing],
+  take book: Notebook? = none,
+  seed: u64 = 0,
+) -> Picture {
+  Picture(page.draw(game, book else notebook.write(game), rows, seed))
 }
+
+// A moment when a day's walk is over and nobody has set out to supper, and one when they've all
+// arrived.
+pub fn before_supper(day: Int) -> Int { dusk(day) }
+pub fn after_supper(day: Int) -> Int { dawn(day + 1) - 1 }
 
 pub type Picture { stylesheet: Stylesheet, elements: List<Element> }
 
