@@ -1,5 +1,5 @@
 // How much of the page a text takes up, in each font that was measured.
-import ./viewer { Mark, Picture }
+import ./viewer { Mark }
 
 pub type Font = liberation | dejavu
 
@@ -54,33 +54,4 @@ pub fn Extent.touches(self, other: Extent) -> Bool {
     and other.left < @right + 4.0
     and @top < other.bottom
     and other.top < @bottom
-}
-
-// In each font, all that's written outside the sheets is on the page, and touches no other writing.
-pub fn expect_uncrowded(picture: Picture, ms: Int?) {
-  on_sheets = ["blue-sheet", "red-sheet", "ground", "valley-end"]
-  texts = picture.at(ms).filter(mark => {
-    mark.tag.name == "text" and mark.text != "" and not on_sheets.any(id => id == mark.section)
-  })
-
-  var faults = List<Text>()
-  for font in Font.all {
-    extents = texts.map(text => font.extent(text))
-    for at, extent in extents {
-      words = texts[at].text
-      is_on_page =
-        4.0 < extent.left and extent.right < 1436.0 and 0.0 < extent.top and extent.bottom < 1000.0
-      if not is_on_page { faults.push("in {font}, {words} leaves the page") }
-      if extents[..at].find_where(other => other.touches(extent)) is some(other) {
-        faults.push("in {font}, {words} touches {texts[other].text}")
-      }
-
-      // Only a line with a habit's name in it, or a label in the key, is ever in small writing.
-      is_named = texts[at].get("xml:space") == "preserve"
-      least = if is_named { 7.0 } else if texts[at].get("class") == "label" { 10.5 } else { 12.0 }
-      expect texts[at].style.font_size() >= least
-    }
-  }
-
-  expect faults == []
 }

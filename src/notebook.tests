@@ -1,8 +1,6 @@
-import ./fonts { expect_uncrowded }
 import ./habit { Habit }
 import ./league
 import ./samples { sample_season }
-import ./viewer { page_with }
 
 test "any match gets a true note for each day, and running out is never passed over" (
   seed: u32,
@@ -175,25 +173,7 @@ test "once she's partial, she prefers her favourite's good news and its rival's 
   }
 }
 
-test "twelve of her longest notes fit on the page, below the standings of ten habits" {
-  pair = town.Friendship(:astronomer, :lighthouse)
-  sighting = each<Sighting>(
-    :arrived(:astronomer),
-    :reunion(pair, 11),
-    :streak(pair, 12),
-    :near_miss(pair, 3),
-    :first_supper(pair),
-    :strayed(:post, :south),
-    :short_of_pasture,
-  )
-
-  side = each(Side.all)
-  book = Notebook {
-    favourite: :blue,
-    notes: List.filled_by(12, day => Note { day, side, sighting }),
-  }
-
-  game = contest.play(sample_season(1), :slowest, :middle)
-  rows = league.standings(List.filled(10, Habit.slowest), [game])
-  expect_uncrowded(page_with(game, rows, book), none)
+// For the page's tests, which need notes that no match would give.
+pub fn filled_with(sighting: Sighting, side: Side) -> Notebook {
+  Notebook { favourite: :blue, notes: List.filled_by(12, day => Note { day, side, sighting }) }
 }

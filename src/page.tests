@@ -1,9 +1,11 @@
-import ./fonts { expect_uncrowded }
+import ./fonts { Font }
 import ./habit { Habit, regulars }
 import ./journey { Bales }
 import ./samples { marcher, sample_season, widest_row }
+import ./sighting { Sighting }
 import ./timeline { loop_ms }
 import ./viewer { Mark, Picture, after_supper, page_of, page_with }
+import ./town
 
 test "any match can be drawn, with its standings, notes and verdict, however early it ends" (
   seed: u32,
@@ -61,7 +63,42 @@ test "every shape and paint that the page names is there, once" (seed: u32) {
   }
 }
 
-test "no writing outside the sheets touches any other or leaves the page, on any night" (
+fn writing_outside_sheets(marks: [Mark]) -> List<Mark> {
+  on_sheets = ["blue-sheet", "red-sheet", "ground", "valley-end"]
+  marks.filter(mark => {
+    mark.tag.name == "text" and mark.text != "" and not on_sheets.any(id => id == mark.section)
+  })
+}
+
+// In each font, every text is on the page, and touches no other.
+fn expect_uncrowded(texts: [Mark]) {
+  var faults = List<Text>()
+  for font in Font.all {
+    extents = texts.map(text => font.extent(text))
+    for at, extent in extents {
+      words = texts[at].text
+      is_on_page =
+        4.0 < extent.left and extent.right < 1436.0 and 0.0 < extent.top and extent.bottom < 1000.0
+      if not is_on_page { faults.push("in {font}, {words} leaves the page") }
+      if extents[..at].find_where(other => other.touches(extent)) is some(other) {
+        faults.push("in {font}, {words} touches {texts[other].text}")
+      }
+    }
+  }
+
+  expect faults == []
+}
+
+// Only a line with a habit's name in it, or a label in the key, is ever in small writing.
+fn expect_large_enough(texts: [Mark]) {
+  for text in texts {
+    is_named = text.get("xml:space") == "preserve"
+    least = if is_named { 7.0 } else if text.get("class") == "label" { 10.5 } else { 12.0 }
+    expect text.style.font_size() >= least
+  }
+}
+
+test "on any night, writing outside the sheets is on the page, uncrowded and large enough" (
   seed: u32,
   blue: Habit,
   red: Habit,
@@ -71,6 +108,32 @@ test "no writing outside the sheets touches any other or leaves the page, on any
   (habits, one, other) = each((regulars[..], blue, red), (regulars[..] + widest, widest[0], red))
   game = contest.play(sample_season(seed), one, other, hay)
   picture = page_with(game, habits.map(widest_row), seed: u64.max_value())
-  expect_uncrowded(picture, none)
-  for day in 0..game.length() { expect_uncrowded(picture, after_supper(day)) }
+  var moments: List<Int?> = [none]
+  for day in 0..game.length() { moments.push(after_supper(day)) }
+  for moment in moments {
+    writing = writing_outside_sheets(picture.at(moment))
+    expect_uncrowded(writing)
+    expect_large_enough(writing)
+  }
+}
+
+test "twelve of her longest notes fit on the page, below the standings of ten habits" {
+  pair = town.Friendship(:astronomer, :lighthouse)
+  sighting = each<Sighting>(
+    :arrived(:astronomer),
+    :reunion(pair, 11),
+    :streak(pair, 12),
+    :near_miss(pair, 3),
+    :first_supper(pair),
+    :strayed(:post, :south),
+    :short_of_pasture,
+  )
+
+  book = notebook.filled_with(sighting, each(contest.Side.all))
+  game = contest.play(sample_season(1), :slowest, :middle)
+  rows = league.standings(List.filled(10, Habit.slowest), [game])
+  picture = page_with(game, rows, book)
+  writing = writing_outside_sheets(picture.at(none))
+  expect_uncrowded(writing)
+  expect_large_enough(writing)
 }
