@@ -34,6 +34,13 @@ pub fn Font.width(self, mark: Mark) -> F64 {
   mark.style.font_size() * F64(hundredths) / 100.0
 }
 
+// The room to leave for a text: its width in the widest font that was measured. Georgia wasn't, so
+// as a margin for that, it's never less than 0.6 of an em for each letter.
+pub fn room_for(mark: Mark) -> F64 {
+  least = 0.6 * mark.style.font_size() * F64(mark.text.char_count())
+  max(least, max(Font.liberation.width(mark), Font.dejavu.width(mark)))
+}
+
 pub data Extent { left: F64, right: F64, top: F64, bottom: F64 }
 
 // Its height is that of a whole line of DejaVu Serif, which is the taller.

@@ -1,3 +1,4 @@
+import ./fonts { room_for }
 import ./habit { Habit }
 import ./journey { Bales }
 import ./samples { marcher, sample_season }
@@ -79,8 +80,7 @@ fn expect_hay_shown(game: Match, hay_store: Int) {
       figure = figures[0]
       total = heading.first_where(mark => mark.get("data-total") != "") else panic("it has a total")
       expect picture.east_of(bales[0]) + 3.0 < F64(figure.x)
-      expect F64(figure.x) + figure.text_width(figure.number("font-size"))
-        < F64(total.x) - total.text_width(total.number("font-size"))
+      expect F64(figure.x) + room_for(figure) < F64(total.x) - room_for(total)
     }
   }
 }

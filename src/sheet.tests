@@ -1,4 +1,5 @@
 import ./fixed { array_of }
+import ./fonts { room_for }
 import ./habit { Entrant, Habit }
 import ./rule { Rule }
 import ./samples { sample_season, wayward_season }
@@ -179,7 +180,7 @@ fn stamp_for(day: journey.Day) -> Str? {
 // from 18 to 35 paces to the south, is below it.
 fn expect_clear(stamp: Mark, view: [Int], houses: [(Int, Int)]) {
   size = stamp.number("font-size")
-  (half, tall) = (stamp.text_width(size) / 2.0, size.to_int() else panic("it's whole"))
+  (half, tall) = (room_for(stamp) / 2.0, size.to_int() else panic("it's whole"))
   [left, top, across, down] = view else panic("it's a viewBox")
   expect F64(left) < F64(stamp.x) - half and F64(stamp.x) + half < F64(left + across)
   expect top < stamp.y - tall and stamp.y + tall / 2 < top + down
@@ -248,7 +249,7 @@ fn expect_end_in_view(marks: [Mark], view: [Int]) {
   size = label.number("font-size")
   expect label.opacity == 100 and label.style.fill() is not none and label.get("text-anchor") == ""
   expect F64(wall.x) + wall.number("width") < F64(label.x)
-  expect F64(label.x) + label.text_width(size) < east
+  expect F64(label.x) + room_for(label) < east
   expect F64(top) < F64(label.y) - size and F64(label.y) + size / 2.0 < F64(top + down)
 }
 
@@ -313,11 +314,7 @@ test "a tortoise at the valley's end has its nose to the barrier, and nothing on
       for part in marks[at..] {
         is_name = part.get("class") == "label"
         if not is_name and part.tag.name != "use" { continue }
-        east = if is_name {
-          F64(part.x) + part.text_width(10.5) / 2.0
-        } else {
-          picture.east_of(part)
-        }
+        east = if is_name { F64(part.x) + room_for(part) / 2.0 } else { picture.east_of(part) }
 
         edit furthest = reach.get_or_insert(part.get("href"), 0.0)
         furthest = max(furthest, east - F64(house.x))

@@ -61,9 +61,6 @@ pub fn Mark.is_visible_trail(self) -> Bool {
   @get("class") == "trail" and @opacity == 100 and @style.line() is not none
 }
 
-// No less than a line of this text takes in the widest of the page's fonts.
-pub fn Mark.text_width(self, font_size: F64) -> F64 { 0.6 * font_size * F64(@text.size) }
-
 pub fn Mark.number(self, attribute: Str) -> F64 { parse_numbers(@get(attribute))[0] }
 
 // Where a town's sheet is on the page.
