@@ -1,7 +1,7 @@
 // These tests run the real main on a simulated machine.
 import server/scenarios { CommandResult, read_file, run_command, write_file }
 import ./fonts { Font }
-import ./viewer { Picture, after_supper, sheet_of }
+import ./viewer { Picture, after_supper, sheet_of, view_of }
 
 fn with_tool(scene: fn()) { scenarios.run(main, autostart: false, scene) }
 
@@ -359,8 +359,8 @@ test "when seed 26's red bakery halts on day ten, the valley's end is in view" w
     marks = picture.at(each<Int?>(after_supper(9), none))
     bakery = marks.first_where(mark => mark.colour == :red and mark.get("data-house") == "bakery")
     expect bakery is some(house) and house.x >= 1990
-    [left, _, across, _] = sheet_of(marks, :red).points else panic("it has a viewBox")
-    expect marks.any(mark => mark.text == "valley's end" and 2000 < mark.x < left + across)
+    view = view_of(marks, :red)
+    expect marks.any(mark => mark.text == "valley's end" and 2000 < mark.x < view.right())
   })
 }
 

@@ -1,32 +1,22 @@
-// One town's sheet of graph paper, and the camera that follows the town across it.
+// One town's sheet of graph paper, and the order in which things are drawn on it.
 import markup
+import ./camera { View }
 import ./contest { Match, Side }
 import ./evening
 import ./ground
 import ./house
 import ./journey { Journey, RunOut, frost_line }
 import ./timeline { Track, dawn, dusk, hour_start, lamps_lit }
-import ./town { Resident, Spot }
+import ./town { Resident }
 
 pub const width = 943
 pub const height = 368
 
-// The part of the valley that a sheet shows, in paces, unless the town is too scattered to fit.
-const view_width = 820
-const view_height = 320
-const view_middle = 110
-
-// How much is shown beyond the outermost houses.
-const border = 60
-
 // A house and its label go no further than this to the east, west or south of where it stands.
 const house_reach = 35
 
-// A house that has got this far east has reached the valley's end.
-const near_end = town.valley_length - 10
-
 pub fn draw(game: Match, side: Side) -> Html {
-  view = camera(game, side)
+  view = camera.follow(game, side)
   """
     <g class="{side.name}">
     <svg id="{side.name}-sheet" width="{width}" height="{height}" viewBox="{view.final()}" preserveAspectRatio="xMidYMid slice">
@@ -45,50 +35,11 @@ pub fn draw(game: Match, side: Side) -> Html {
     """
 }
 
-// The paper lies still while the town walks across it, and slides along each dawn.
-fn camera(game: Match, side: Side) -> Track {
-  var view = Track(days_frame(game, side, 0))
-  for day in 1..game.journey(side).days.size {
-    view.glide(dawn(day), hour_start(day, 0), days_frame(game, side, day))
-  }
-
-  view
-}
-
-// While both towns fit in one frame, both sheets use it, so that they're easy to compare.
-fn days_frame(game: Match, side: Side, day: Int) -> List<Int> {
-  mine = spots_visited(game, side, day)
-  both = frame(mine + spots_visited(game, side.rival(), day))
-  if both[2] == view_width { both } else { frame(mine) }
-}
-
-fn spots_visited(game: Match, side: Side, day: Int) -> List<Spot> {
-  days = game.journey(side).days
-  if day >= days.size { return [] }
-  morning = if day == 0 { game.season.start } else { days[day - 1].dusk() }
-  var spots = List<Spot>()
-  spots.extend(morning.spots)
-  for hour in days[day].hours { spots.extend(hour.plan.spots) }
-  spots
-}
-
-// The viewBox that shows all of these spots, and the wall if any is up against it.
-fn frame(spots: [Spot]) -> List<Int> {
-  eastings = spots.map(spot => spot.x)
-  hindmost = eastings.min() else panic("a town has houses")
-  foremost = eastings.max() else panic("a town has houses")
-  west = hindmost - border
-  east = if foremost >= near_end { ground.past_wall } else { foremost + border }
-  across = max(east - west, view_width)
-  down = across * view_height / view_width
-  [(west + east - across) / 2, view_middle - down / 2, across, down]
-}
-
 fn run_out_stamp(game: Match, side: Side) -> Html {
   trip = game.journey(side)
   night = trip.days.size - 1
   reason = trip.days[night].run_out else return ""
-  text = stamp(stamp_words(reason), trip.days[night].dusk(), days_frame(game, side, night))
+  text = stamp(stamp_words(reason), trip.days[night].dusk(), camera.days_view(game, side, night))
   timeline.shown(lamps_lit(night), none, text, 400)
 }
 
@@ -100,9 +51,9 @@ table stamp_words(reason: RunOut) -> Str {
 // Goes along the foot of the sheet, wherever that's furthest from the houses. If they leave no room
 // there, it goes along the valley's north side, which is above all their labels. It's the same size
 // on the page however much of the valley is in view.
-fn stamp(words: Str, plan: town.StreetPlan, view: [Int]) -> Html {
-  [left, top, across, down] = view else panic("it's a viewBox")
-  size = 19 * across / view_width
+fn stamp(words: Str, plan: town.StreetPlan, view: View) -> Html {
+  View { left, top, across, down } = view
+  size = 19 * across / camera.usual_across
   half = (3 * size * words.size).ceil_div(10)  // Its letters average under 0.6 of its size.
   on_sheet = List
     .filled_by(9, tenth => left + across * (tenth + 1) / 10)

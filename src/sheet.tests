@@ -4,15 +4,8 @@ import ./habit { Entrant, Habit }
 import ./rule { Rule }
 import ./samples { sample_season, wayward_season }
 import ./season { Weather }
-import ./viewer { Mark, Picture, after_supper, before_supper, page_of, sheet_of }
-
-test "the frame shows every house whole, however scattered the town" (plan: town.StreetPlan) {
-  view = frame(plan.spots)
-  for spot in plan.spots {
-    expect view[0] <= spot.x - 40 and spot.x + 40 <= view[0] + view[2]
-    expect view[1] <= spot.y - 45 and spot.y + 35 <= view[1] + view[3]
-  }
-}
+import ./town { Spot }
+import ./viewer { Mark, Picture, after_supper, before_supper, page_of, sheet_of, view_of }
 
 test "both sheets have the match's ground, and each day's own sky while their town is walking" (
   seed: u32,
@@ -89,8 +82,8 @@ test "each night, a sheet shows its own town, the frost, and the lights of that 
       expect marks.count(mark => is_darkness(mark)) == 1
       expect noon.any(mark => mark.colour == side and is_darkness(mark)) == (number > last)
 
-      [left, top, across, down] = sheet_of(night, side).points else panic("it has a viewBox")
-      expect doors.all(((x, y)) => left < x < left + across and top < y < top + down)
+      view = view_of(night, side)
+      expect doors.all(((x, y)) => view.left < x < view.right() and view.top < y < view.bottom())
       if number == last {
         expect not noon.any(
           mark => mark.colour == side and (mark.uses("glow") or mark.get("class") == "trail")
@@ -160,7 +153,7 @@ test "from the night that a town runs out, and only then, its sheet says so, cle
       houses = places(drawn.filter(mark => mark.get("data-house") != ""))
       for stamp in stamps {
         expect stamp.opacity == 100 and viewer.pencil(stamp.style.fill()) == side
-        expect_clear(stamp, sheet_of(marks, side).points, houses)
+        expect_clear(stamp, view_of(marks, side), houses)
       }
     }
   }
@@ -178,12 +171,11 @@ fn stamp_for(day: journey.Day) -> Str? {
 
 // It's all on the sheet. Each house is beside it or above it, or else that house's label, which is
 // from 18 to 35 paces to the south, is below it.
-fn expect_clear(stamp: Mark, view: [Int], houses: [(Int, Int)]) {
+fn expect_clear(stamp: Mark, view: View, houses: [(Int, Int)]) {
   size = stamp.number("font-size")
   (half, tall) = (room_for(stamp) / 2.0, size.to_int() else panic("it's whole"))
-  [left, top, across, down] = view else panic("it's a viewBox")
-  expect F64(left) < F64(stamp.x) - half and F64(stamp.x) + half < F64(left + across)
-  expect top < stamp.y - tall and stamp.y + tall / 2 < top + down
+  expect F64(view.left) < F64(stamp.x) - half and F64(stamp.x) + half < F64(view.right())
+  expect view.top < stamp.y - tall and stamp.y + tall / 2 < view.bottom()
   for (x, y) in houses {
     expect F64(x - stamp.x).abs() > half + 35.0
       or y + 35 < stamp.y - tall
@@ -203,7 +195,7 @@ test "the stamp covers no label, however the town stands, even all along the foo
     town.StreetPlan { spots: array_of(house => Spot { x: 100 * house, y: 230 * (house % 2) }) },
   )
 
-  view = frame(plan.spots)
+  view = camera.frame(plan.spots)
   picture = Picture(stamp(each("out of grazing", "short of the pasture"), plan, view).text())
   expect_clear(picture.at(none)[0], view, plan.spots.map(spot => (Int(spot.x), Int(spot.y))))
 }
@@ -221,110 +213,4 @@ test "a last night of rain is still rainy while it lingers, and in the still pic
   picture = page_of(contest.play(season, :middle, :lunch))
   marks = picture.at(each<Int?>(timeline.loop_ms - 1, none))
   expect marks.filter(mark => mark.get("fill") == "url(#rain)").size == 2
-}
-
-// What stops a tortoise at the end of the valley.
-fn barrier(marks: [Mark]) -> read Mark {
-  marks.first_where(mark => mark.section == "valley-end" and mark.tag.name == "rect")
-    else panic("the valley's end is drawn")
-}
-
-// A sheet with this viewBox is crossed from top to bottom by the barrier, and shows all its label.
-fn expect_end_in_view(marks: [Mark], view: [Int]) {
-  [left, top, across, down] = view else panic("it's a viewBox")
-
-  // A sheet trims a little from the sides of a frame that isn't quite its own shape.
-  trim = (F64(across) - F64(down * width) / F64(height)) / 2.0
-  east = F64(left + across) - trim
-  wall = barrier(marks)
-  expect wall.opacity == 100 and wall.number("width") >= 10.0
-  expect marks.any(
-    mark => wall.get("fill") == "url(#{mark.section})" and mark.style.line() is not none
-  )
-  expect left < wall.x and F64(wall.x) + wall.number("width") < east
-  expect wall.y <= top and F64(top + down) <= F64(wall.y) + wall.number("height")
-
-  [label] = marks.filter(mark => mark.section == "valley-end" and mark.text == "valley's end")
-    else panic("there's one label")
-  size = label.number("font-size")
-  expect label.opacity == 100 and label.style.fill() is not none and label.get("text-anchor") == ""
-  expect F64(wall.x) + wall.number("width") < F64(label.x)
-  expect F64(label.x) + room_for(label) < east
-  expect F64(top) < F64(label.y) - size and F64(label.y) + size / 2.0 < F64(top + down)
-}
-
-type DayNumber = Int where 0 <= it <= 12
-type FewPaces = Int where 0 <= it <= 10
-
-// Whether a house is within ten paces of the furthest that one can go.
-fn is_at_end(plan: town.StreetPlan) -> Bool {
-  plan.spots.any(spot => town.Easting.of(spot.x + 11) is none)
-}
-
-test "a house that has reached the valley's end is seen to have, by day, by night and in the still" (
-  seed: u32,
-  blue: Habit,
-  red: Habit,
-  first_warm_day: DayNumber,
-) {
-  // Warmth hurries the towns, so that more of them get there, and a marching bakery usually does.
-  var season = sample_season(seed)
-  for edit forecast in season.forecasts[first_warm_day..] { forecast.weather = :warm }
-  game = contest.play(season, each(blue, Habit.bread), red)
-  picture = page_of(game)
-  for side in Side.all {
-    days = game.journey(side).days
-    var moments = List<Int?>()
-    for number, day in days {
-      if day.hours.find_where(hour => is_at_end(hour.plan)) is some(hour) {
-        moments.push(hour_start(number, hour + 1))
-      }
-
-      if is_at_end(day.dusk()) { moments.push(after_supper(number)) }
-    }
-
-    if is_at_end(days[days.size - 1].dusk()) { moments.push(none) }
-    for moment in moments {
-      marks = picture.at(moment)
-      expect_end_in_view(marks, sheet_of(marks, side).points)
-    }
-  }
-}
-
-test "the valley's end is in the frame with a house that's at it, however scattered the town" (
-  plan: town.StreetPlan,
-  short_by: FewPaces,
-  y: town.Southing,
-) {
-  picture = page_of(contest.play(sample_season(1), :stay, :stay))
-  spots = plan.spots[1..] + [Spot { x: town.valley_length - short_by, y }]
-  expect_end_in_view(picture.at(none), frame(spots))
-}
-
-test "a tortoise at the valley's end has its nose to the barrier, and nothing on it or past it" {
-  game = contest.play(sample_season(1), :slowest, :middle)
-  picture = page_of(game)
-
-  // How far east of where a house stands each of its parts ever reaches.
-  var reach = Map<Text, F64>()
-  for ms in 0..dawn(3) by timeline.hour_ms / 2 {
-    marks = picture.at(ms)
-    for at, house in marks {
-      if house.get("data-house") == "" { continue }
-      for part in marks[at..] {
-        is_name = part.get("class") == "label"
-        if not is_name and part.tag.name != "use" { continue }
-        east = if is_name { F64(part.x) + room_for(part) / 2.0 } else { picture.east_of(part) }
-
-        edit furthest = reach.get_or_insert(part.get("href"), 0.0)
-        furthest = max(furthest, east - F64(house.x))
-        if is_name { break }
-      }
-    }
-  }
-
-  room = F64(barrier(picture.at(none)).x - town.valley_length)
-  expect reach.has("#waiting") and Resident.all.all(who => reach.has("#{who}"))
-  expect reach.all((_, paces) => paces < room)
-  expect room - (reach.get("#head") else panic("it has a head")) < 10.0
 }

@@ -1,6 +1,7 @@
 // Reads a drawing back as a viewer would, so that a test can ask what's on show at some moment.
 import colors { Color }
 import html
+import ./camera { View }
 import ./contest { Match, Side }
 import ./habit { regulars }
 import ./league { Standing }
@@ -66,6 +67,12 @@ pub fn Mark.number(self, attribute: Str) -> F64 { parse_numbers(@get(attribute))
 // Where a town's sheet is on the page.
 pub fn sheet_of(marks: [Mark], side: Side) -> read Mark {
   marks.first_where(mark => mark.get("id") == "{side}-sheet") else panic("each town has a sheet")
+}
+
+// The part of the valley that a town's sheet shows.
+pub fn view_of(marks: [Mark], side: Side) -> View {
+  [left, top, across, down] = sheet_of(marks, side).points else panic("a sheet has a viewBox")
+  View { left, top, across, down }
 }
 
 pub fn Picture.new(svg: Str) -> Picture {
