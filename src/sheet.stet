@@ -1,19 +1,17 @@
 // One town's sheet of graph paper, and the order in which things are drawn on it.
 import markup
-import ./camera { View }
+import ./camera
 import ./contest { Match, Side }
 import ./evening
 import ./ground
 import ./house
-import ./journey { Journey, RunOut, frost_line }
+import ./journey { Journey, frost_line }
+import ./stamp
 import ./timeline { Track, dawn, dusk, hour_start, lamps_lit }
 import ./town { Resident }
 
 pub const width = 943
 pub const height = 368
-
-// A house and its label go no further than this to the east, west or south of where it stands.
-const house_reach = 35
 
 pub fn draw(game: Match, side: Side) -> Html {
   view = camera.follow(game, side)
@@ -27,49 +25,12 @@ pub fn draw(game: Match, side: Side) -> Html {
     {evening.street_plans(game.journey(side))}
     {Resident.all.map(who => house.draw(game, side, who))}
     {evening.lanterns(game.journey(side))}
-    {run_out_stamp(game, side)}
+    {stamp.draw(game, side)}
     </svg>
     {skies(game.journey(side), game.length())}
     <rect class="pencil" width="{width}" height="{height}" opacity=".6"/>
     </g>
     """
-}
-
-fn run_out_stamp(game: Match, side: Side) -> Html {
-  trip = game.journey(side)
-  night = trip.days.size - 1
-  reason = trip.days[night].run_out else return ""
-  text = stamp(stamp_words(reason), trip.days[night].dusk(), camera.days_view(game, side, night))
-  timeline.shown(lamps_lit(night), none, text, 400)
-}
-
-table stamp_words(reason: RunOut) -> Str {
-  :no_hay or :stood_still => "out of grazing"
-  :short_of_pasture       => "short of the pasture"
-}
-
-// Goes along the foot of the sheet, wherever that's furthest from the houses. If they leave no room
-// there, it goes along the valley's north side, which is above all their labels. It's the same size
-// on the page however much of the valley is in view.
-fn stamp(words: Str, plan: town.StreetPlan, view: View) -> Html {
-  View { left, top, across, down } = view
-  size = 19 * across / camera.usual_across
-  half = (3 * size * words.size).ceil_div(10)  // Its letters average under 0.6 of its size.
-  on_sheet = List
-    .filled_by(9, tenth => left + across * (tenth + 1) / 10)
-    .filter(x => left < x - half and x + half < left + across)
-  foot = top + down * 19 / 20
-  in_the_way = plan.spots.filter(spot => spot.y + house_reach >= foot - size)
-  gaps = on_sheet.filter(x => in_the_way.all(spot => (spot.x - x).abs() > half + house_reach))
-  (choices, y) = if gaps.is_empty() { (on_sheet, 0) } else { (gaps, foot) }
-  x = choices.max_by(choice => clearance(plan, choice, y)) else panic("it fits in the middle")
-  "<text class=\"stamp\" x=\"{x}\" y=\"{y}\" font-size=\"{size}\">{words}</text>"
-}
-
-// The square of the distance to the nearest house.
-fn clearance(plan: town.StreetPlan, x: Int, y: Int) -> Int {
-  plan.spots.map(spot => (spot.x - x).pow(2) + (spot.y - y).pow(2)).min()
-    else panic("a town has houses")
 }
 
 fn frost(trip: Journey) -> Html {
