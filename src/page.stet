@@ -7,6 +7,7 @@ import ./margin
 import ./notebook { Notebook }
 import ./scoreboard
 import ./sheet
+import ./sky
 
 const width = 1440
 const height = 1000
@@ -47,6 +48,4 @@ pub fn draw(
 }
 
 // The windows light up as it gets dark.
-fn lamps(game: Match) -> Html {
-  sheet.darkness(game.length()).animate_percent("stop-opacity")
-}
+fn lamps(game: Match) -> Html { sky.darkness(game.length()).animate_percent("stop-opacity") }

@@ -1,6 +1,8 @@
 import ./habit { Habit }
+import ./journey
 import ./samples { sample_season }
 import ./season { Weather }
+import ./timeline { hour_start }
 import ./viewer { Mark, after_supper, page_of, sheet_of, view_of }
 
 test "both sheets have the match's ground, and each day's own sky while their town is walking" (
