@@ -11,9 +11,19 @@ import ./timeline { Track, dawn, hour_start, lamps_lit, shown, suppertime }
 // A heading has room to draw this many bales.
 const bales_in_a_row = 6
 
+// What the naturalist writes after her favourite's name at each stage, and where it begins.
+table Endearment | stage: Fondness | x: Int | words: Str {
+  promising      | :leaning        | 344    | "(promising)"
+  dear           | :fond           | 436    | "(rather dear)"
+  mine           | :shameless      | 538    | "(mine)"
+}
+
+// A habit's name has to end a little before the first endearment.
+const name_room = Endearment.promising.x - 8
+
 // Goes along the top edge of the side's sheet.
 pub fn heading(game: Match, side: Side, book: Notebook) -> Html {
-  name = Line { words: game.habit(side).title(), y: -12, size: 22, room: 336 }
+  name = Line { words: game.habit(side).title(), y: -12, size: 22, room: name_room }
   doodles: Html = if side == book.favourite { endearments(game) } else { "" }
   """
     <g class="{side}">
@@ -23,28 +33,22 @@ pub fn heading(game: Match, side: Side, book: Notebook) -> Html {
     """
 }
 
-// Where each begins, and what it says.
-table endearment(stage: Fondness) -> (Int, Str) {
-  :impartial => (0, "")
-  :leaning   => (344, "(promising)")
-  :fond      => (436, "(rather dear)")
-  :shameless => (538, "(mine)")
-}
-
 // Each is struck out when a warmer one comes.
 fn endearments(game: Match) -> Html {
   var doodles = List<Html>()
-  for stage in Fondness.all[1..] {
-    day = Int(stage) * days_per_stage
+  for at, endearment in Endearment.all {
+    day = Int(endearment.stage) * days_per_stage
     if day >= game.length() { break }
-    (x, words) = endearment(stage)
-    var doodle: List<Html> = ["<text x=\"{x}\" y=\"-13\" font-size=\"14\">{words}</text>"]
-    if stage != :leaning {
-      (last, _) = endearment(Fondness.all[Int(stage) - 1])
+    x = endearment.x
+    var doodle: List<Html> = [
+      "<text x=\"{x}\" y=\"-13\" font-size=\"14\">{endearment.words}</text>",
+    ]
+    if at > 0 {
+      last = Endearment.all[at - 1].x
       doodle.push("<path class=\"pencil\" d=\"M{last - 2} -16q40-3 {x - last - 10}-2\"/>")
     }
 
-    if stage == :shameless {
+    if endearment == :mine {
       doodle.push("<use href=\"#heart\" x=\"{x + 56}\" y=\"-18\"/>")
     }
 
@@ -85,32 +89,39 @@ fn bale_row(game: Match, side: Side) -> Html {
 // One bale, and the number that are left.
 fn bale_count(game: Match, side: Side) -> Html {
   days = game.journey(side).days
-  var counts = List<Html>()
-  for nights in 0..=days.size {
+  counts = night_by_night(days.size, lamps_lit, nights => {
     left = if nights == 0 { game.hay_store } else { max(days[nights - 1].hay, 0) }
-    text: Html = "<text x=\"694\" y=\"-12\" font-size=\"17\">{left}</text>"
-    from = if nights == 0 { 0 } else { lamps_lit(nights - 1) }
-    counts.push(shown(from, if nights < days.size { lamps_lit(nights) } else { none }, text))
-  }
+    "<text x=\"694\" y=\"-12\" font-size=\"17\">{left}</text>"
+  })
 
   "{draw_bale(0)}{counts}"
 }
 
 fn suppers(game: Match, side: Side) -> Html {
   journey = game.journey(side)
-  var totals = List<Html>()
-  for nights in 0..=journey.days.size {
+  night_by_night(journey.days.size, suppertime, nights => {
     total = journey.score_after(nights).with_noun("supper", "suppers")
-    text: Html = """
+    """
       <text data-total="{nights}" x="{sheet.width}" y="-12" font-size="22" text-anchor="end">{total}</text>
       """
-    from = if nights == 0 { 0 } else { suppertime(nights - 1) }
-    totals.push(
-      shown(from, if nights < journey.days.size { suppertime(nights) } else { none }, text)
-    )
+  })
+}
+
+// Shows the text for as many nights as have passed. `changes_at` gives the moment of a day when its
+// night begins to count.
+fn night_by_night(
+  night_count: Size,
+  changes_at: fn(Int) -> Int,
+  text_after: fn(Size) -> Html,
+) -> Html {
+  var texts = List<Html>()
+  for nights in 0..=night_count {
+    from = if nights == 0 { 0 } else { changes_at(nights - 1) }
+    until: Int? = if nights < night_count { changes_at(nights) } else { none }
+    texts.push(shown(from, until, text_after(nights)))
   }
 
-  "{totals}"
+  "{texts}"
 }
 
 // A box for each day, with the weather that both towns have, and then each one's suppers.
