@@ -8,6 +8,8 @@ import ./timeline { shown, suppertime }
 import ./town { Friendship, Resident }
 
 const width = 402
+const title_y = 46  // The columns' headings are on the same line as the title.
+const first_row_y = 73
 const row_height = 21
 const notes_bottom = 846
 
@@ -20,13 +22,16 @@ pub fn standings(rows: [Standing], game: Match) -> Html {
     side = Side.all.first_where(side => game.habit(side) == row.habit)
     numbers = [row.won, row.drew, row.lost, row.ran_out, row.suppers, row.points()]
     cells = numbers.map(number => "{number}")
-    lines.push(table_row(at + 1, side?.name else "", row.habit.title(), cells))
+    y = first_row_y + at * row_height
+    lines.push(table_row(row.habit.title(), cells, y, size: 15, class: side?.name else ""))
   }
 
+  headings =
+    table_row("", ["W", "D", "L", "out", "suppers", "pts"], title_y, size: 13, class: "faint")
   """
     <g id="standings">
-    <text y="46" font-size="22">Standings</text>
-    {table_row(0, "faint", "", ["W", "D", "L", "out", "suppers", "pts"])}
+    <text y="{title_y}" font-size="22">Standings</text>
+    {headings}
     <path class="pencil" d="M0 53q190 2 {width}-.5" opacity=".6"/>
     {lines}
     </g>
@@ -35,9 +40,8 @@ pub fn standings(rows: [Standing], game: Match) -> Html {
     """
 }
 
-fn table_row(row: Int, class: Str, title: Str, cells: [Text]) -> Html {
+fn table_row(title: Str, cells: [Text], y: Int, size: Int, class: Str) -> Html {
   columns = [248, 265, 282, 312, 373, 401]
-  (y, size) = if row == 0 { (46, 13) } else { (52 + row * row_height, 15) }
   var texts: List<Html> = [Line { words: title, y, size, room: 230 }.draw()]
   for at, cell in cells {
     texts.push("<text x=\"{columns[at]}\" y=\"{y}\" text-anchor=\"end\">{cell}</text>")
