@@ -25,9 +25,20 @@ NUMBERS = "no one two three four five six seven eight nine ten eleven twelve".sp
 DAYS, HOURS, PASTURE, HAY = 12, 8, 1300, 6
 ENTRANTS = ["W" * 29, "Tea & <toast>", "-亀 🐢 \"é\""]
 
+# A day of the replay, in milliseconds. The paper slides along, and then the town walks, settles and
+# strolls to supper.
+DAY_MS, SLIDE_MS, HOUR_MS, SETTLE_MS, STROLL_MS = 6000, 700, 320, 400, 900
+
+# By this far into a day, every trail has been whole for a while.
+LATE_EVENING_MS = 5000
+
 
 def time_of(day, hour):
-    return day * 6000 + 700 + hour * 320
+    return day * DAY_MS + SLIDE_MS + hour * HOUR_MS
+
+
+def suppertime(day):
+    return time_of(day, HOURS) + SETTLE_MS + STROLL_MS
 
 
 @functools.lru_cache
@@ -80,11 +91,12 @@ class Town:
         # The picture can't show which steps were whims, but in these seasons none gets a town that
         # stands still as far as the pasture.
         has_hay_lasted = self.hay(self.days - 1) >= 0
-        self.fell_short = has_hay_lasted and not self.in_pasture(DAYS - 1)
-        self.is_out = not has_hay_lasted or self.fell_short
+        self.is_short_of_pasture = has_hay_lasted and not self.in_pasture(DAYS - 1)
+        self.is_out = not has_hay_lasted or self.is_short_of_pasture
         assert self.hay(self.days - 2) >= 0 and (self.is_out or self.days == DAYS)
         stamps = [text.text for text in sheet.findall(".//*[@class='stamp']")]
-        assert stamps == ["short of the pasture" if self.fell_short else "out of grazing"] * self.is_out
+        words = "short of the pasture" if self.is_short_of_pasture else "out of grazing"
+        assert stamps == [words] * self.is_out
         for day, night in enumerate(nights):
             self.check_trails(day, night)
             left, top, width, height = value_at(sheet[0], time_of(day, HOURS))
@@ -93,7 +105,7 @@ class Town:
 
     def check_trails(self, day, night):
         doors = {self.spot(who, day): who for who in self.houses}
-        trails = [value_at(trail[0], day * 6000 + 5000) for trail in night]
+        trails = [value_at(trail[0], day * DAY_MS + LATE_EVENING_MS) for trail in night]
         drawn = [frozenset([doors[points[:2]], doors[points[-2:]]]) for points in trails]
         assert len(drawn) == len(self.suppers[day]) and set(drawn) == self.suppers[day]
 
@@ -138,6 +150,12 @@ class Town:
         return sum(is_waiting(hour) for hour in range(HOURS)) >= 2
 
 
+def counted(count, noun):
+    """In words up to twelve, and then in figures."""
+    number = NUMBERS[count] if 0 <= count <= 12 else count
+    return f"{number} {noun}" if count == 1 else f"{number} {noun}s"
+
+
 def is_true(fact, day, town, rival):
     """Reads every word of a note, so that none can say more than is checked here."""
     def says(wording):
@@ -161,12 +179,9 @@ def is_true(fact, day, town, rival):
         return sum(start != end for start, end in town.steps(names[0], day)) > HOURS / 2
     if says(r"{who} spent a good {n} hours in the \w+"):
         return numbers == [town.hours_in(fact.split()[-1], names[0], day)]
-    if first := says("{who} slept in the winter pasture before (.+)"):
-        # To be first is to beat every house on the page, unless the note keeps to its own town.
-        field = [town] if first[1] == "the rest of the town" else [town, rival]
-        slept = [(each, night, who) for each in field for night in range(day + 1)
-                 for who in each.in_pasture(night)]
-        return slept == [(town, day, names[0])]
+    if says("{who} slept in the winter pasture before the rest of the town"):
+        slept = [(night, who) for night in range(day + 1) for who in town.in_pasture(night)]
+        return slept == [(day, names[0])]
     if says("No company for {who}, {n} nights running"):
         return day + 1 >= numbers[0] and all(names[0] not in night for night in company[-numbers[0]:])
     if says("{who} and {who} had their first supper together"):
@@ -188,14 +203,13 @@ def is_true(fact, day, town, rival):
         mine, theirs = town.score(day + 1), rival.score(day + 1)
         was_behind = town.score(day) < rival.score(day)
         return fact.endswith(f" {mine} suppers to {theirs}") and mine > theirs and was_behind
-    if says("Frost caught {n} houses?, hay left: {n} bales?"):
-        return numbers == [town.caught(day), town.hay(day)]
-    if left := says(r"Frost caught {n} houses?, hay left: (\d+) bales"):
-        return numbers == [town.caught(day)] and int(left[1]) == town.hay(day) > 12
+    if says(r"Frost caught {n} houses?\. Hay left: \w+ bales?"):
+        houses, bales = counted(town.caught(day), "house"), counted(town.hay(day), "bale")
+        return town.hay(day) >= 0 and fact == f"Frost caught {houses}. Hay left: {bales}"
     if says("The grazing has run out"):
-        return town.is_out_by(day) and not town.fell_short
+        return town.is_out_by(day) and not town.is_short_of_pasture
     if says("No house is in the pasture, so the grazing has run out"):
-        return day == DAYS - 1 and town.fell_short
+        return day == DAYS - 1 and town.is_short_of_pasture
     if says("I counted {n} suppers?"):
         return numbers == [len(town.suppers[day])]
     return False
@@ -230,12 +244,11 @@ def check_standings(results, printed, page, count):
     merits = [(table[habit]["points"], table[habit]["suppers"]) for habit in order]
     assert sorted(order) == sorted(table) and merits == sorted(merits, reverse=True)
 
-    def rows(columns):
-        return [[habit, *(str(table[habit][name]) for name in columns.split())] for habit in order]
-
-    assert lines == rows("won drew lost out suppers points")
+    columns = ["won", "drew", "lost", "out", "suppers", "points"]
+    rows = [[habit, *(str(table[habit][column]) for column in columns)] for habit in order]
+    assert lines == rows
     drawn = page.find(".//*[@id='standings']").findall(SVG + "g")[1:]
-    assert [[cell.text for cell in row] for row in drawn] == rows("won drew lost out suppers points")
+    assert [[cell.text for cell in row] for row in drawn] == rows
 
 
 def heading(page, side):
@@ -244,9 +257,10 @@ def heading(page, side):
 
 def check_hay(page, side, town):
     groups = page.find(f".//*[@id='{side}-sheet']/../..")[0].findall(SVG + "g")
+    # Day -1 stands for the start of the replay, before any hay is eaten.
     for day in range(-1, town.days):
-        suppertime = max(time_of(day, HOURS) + 1300, 0)
-        shown = [group[1] for group in groups if value_at(group[0], suppertime) == (1,)]
+        moment = suppertime(day) if day >= 0 else 0
+        shown = [group[1] for group in groups if value_at(group[0], moment) == (1,)]
         bales = sum(mark.get("href") == "#bale" for mark in shown)
         figures = [int(mark.text) for mark in shown if (mark.text or "").isdigit()]
         left = max(town.hay(day), 0)
@@ -315,7 +329,8 @@ def referee(seed, files=(), watched=(), hay=HAY):
     assert len(notes) == max(blue.days, red.days)
     for day, note in enumerate(notes):
         words = " ".join(line.text for line in note.iter(SVG + "text"))
-        date, fact = words.replace(". Hay", ", hay").rstrip(".").split(". ")[:2]
+        # A note is a date, a fact and perhaps a remark. Only the fact about hay takes two sentences.
+        date, fact = re.split(r"\. (?!Hay left:)", words.rstrip("."))[:2]
         towns = (blue, red) if note.get("class") == "blue" else (red, blue)
         assert date == f"Day {NUMBERS[day + 1]}" and f"  {note.get('class'):4}  {words}\n" in printed
         assert day < towns[0].days and is_true(fact, day, *towns), words
