@@ -289,42 +289,53 @@ def verdict_for(habits, blue, red):
     return f"“{habits[red.score(DAYS) == high]}” wins, by {high} suppers to {low}."
 
 
-def referee(seed, files=(), watched=(), hay=HAY):
-    options = [f"--habit={file}" for file in files] + [f"--watch={name}" for name in watched]
-    printed = run(seed, options, hay)
-    page = xml.parse("replay.svg").getroot()
+def check_animations(page):
     for animation in having(page, "keyTimes"):
         times = [float(time) for time in animation.get("keyTimes").split(";")]
         assert times == sorted(times) and times[0] == 0 and times[-1] == 1
         assert len(times) == len(animation.get("values").split(";"))
 
+
+def texts_on(page):
+    return [text.text or "" for text in page.iter(SVG + "text")]
+
+
+def read_towns(page, habits, hay):
+    """Blue and then red. Reading a town also checks its own sheet."""
     friendships = [frozenset([arc.get("data-one"), arc.get("data-other")])
                    for arc in having(page, "data-one")]
-    texts = [text.text or "" for text in page.iter(SVG + "text")]
-    weather = [text.split()[1] for text in texts if re.fullmatch(r"\d+, \w+", text)]
+    weather = [text.split()[1] for text in texts_on(page) if re.fullmatch(r"\d+, \w+", text)]
     patches = list(read_patches(page))
-    habits = heading(page, "blue"), heading(page, "red")
-    blue, red = (Town(page.find(f".//*[@id='{side}-sheet']"), friendships, weather, patches,
-                      habit in ENTRANTS, hay) for side, habit in zip(["blue", "red"], habits))
-    check_hay(page, "blue", blue)
-    check_hay(page, "red", red)
+    return [Town(page.find(f".//*[@id='{side}-sheet']"), friendships, weather, patches,
+                 habit in ENTRANTS, hay) for side, habit in zip(["blue", "red"], habits)]
 
+
+def check_totals(page, blue, red):
     totals = [int(text.text.split()[0]) for text in having(page, "data-total")]
     assert totals == [town.score(nights) for town in [blue, red] for nights in range(town.days + 1)]
+
+
+def check_verdict(page, printed, habits, blue, red):
     verdict = page.find(".//*[@id='verdict']").text
     assert verdict == verdict_for(habits, blue, red) + " " and verdict in printed
 
-    # The sheets are headed with the habits that really scored what those sheets show.
-    results = read_results(printed)
-    check_standings(results, printed, page, 7 + len(files))
+
+def check_choice(results, watched, habits, blue, red):
+    """The sheets are headed with the habits that really scored what those sheets show, and none of
+    the watched habits' matches was closer."""
     shown = (habits[0], blue.score(DAYS), blue.is_out), (habits[1], red.score(DAYS), red.is_out)
     choices = [match for match in results if set(watched) <= {match[0][0], match[1][0]}]
     assert shown in choices
     assert distance_from_dead_heat(shown) == min(map(distance_from_dead_heat, choices))
+
+
+def check_captions(page, printed, habits, watched, seed):
     kind, caption = ("chosen", "A chosen") if watched else ("closest", "The closest")
     assert f"The {kind} match: “{habits[0]}” (blue) v “{habits[1]}” (red)" in printed
-    assert f"{caption} match of season {seed}." in texts
+    assert f"{caption} match of season {seed}." in texts_on(page)
 
+
+def check_notes(page, printed, blue, red):
     notes = having(page, "data-note")
     assert len(notes) == max(blue.days, red.days)
     for day, note in enumerate(notes):
@@ -334,6 +345,26 @@ def referee(seed, files=(), watched=(), hay=HAY):
         towns = (blue, red) if note.get("class") == "blue" else (red, blue)
         assert date == f"Day {NUMBERS[day + 1]}" and f"  {note.get('class'):4}  {words}\n" in printed
         assert day < towns[0].days and is_true(fact, day, *towns), words
+
+
+def referee(seed, files=(), watched=(), hay=HAY):
+    """Runs one season, checks all that it prints and draws, and returns its results."""
+    options = [f"--habit={file}" for file in files] + [f"--watch={name}" for name in watched]
+    printed = run(seed, options, hay)
+    results = read_results(printed)
+    page = xml.parse("replay.svg").getroot()
+    check_animations(page)
+
+    habits = heading(page, "blue"), heading(page, "red")
+    blue, red = read_towns(page, habits, hay)
+    check_hay(page, "blue", blue)
+    check_hay(page, "red", red)
+    check_totals(page, blue, red)
+    check_verdict(page, printed, habits, blue, red)
+    check_standings(results, printed, page, 7 + len(files))
+    check_choice(results, watched, habits, blue, red)
+    check_captions(page, printed, habits, watched, seed)
+    check_notes(page, printed, blue, red)
     return results
 
 
