@@ -28,7 +28,6 @@ These hold for every habit, whatever its file says, and for every amount of hay.
 ### The league
 - A seed gives the town thirteen friendships for the whole league. Everyone has at least two, and
   the bakery and the widower are always friends.
-- Each pairing has its own ground and weather.
 - A resident may share several suppers in a night. The sturdier of two friends' slippers set their
   walking distance.
 - A win is worth two points and a draw one. If both towns run out of grazing, both lose.

@@ -1,29 +1,42 @@
 # Supper Among the Tortoises
 
-Eight houses ride eight tortoises toward winter pasture, with the frost behind them. Seven herding
-habits take turns at leading copies of the town, two at a time, and score for every supper
-that friends manage to share. The command plays all 21 pairings, prints the results, and saves an
-animated SVG of the closest match, as a page from the notebook of a naturalist who is less impartial
-than she thinks.
+This command is a toy for comparing simple walking rules. Eight houses ride eight tortoises toward
+winter pasture, with the frost behind them. Seven herding habits take turns at leading copies of the
+town, two at a time, for twelve days, and score for every supper that friends manage to share. You can
+enter habits of your own too.
 
-    stet build                           # writes tmp/main
-    tmp/main                             # saves supper.svg
+The command plays all 21 pairings, prints the results, and saves an animated SVG of the closest match,
+as a page from the notebook of a naturalist who is less impartial than she thinks.
+
+## Running it
+Build the command and run it, from the top of the project:
+
+    stet build
+    tmp/main
+
+It prints each match's score, the standings, and the naturalist's notes on the closest match. Here are
+a few of those lines:
+
+    Keep the slowest in sight       92  v  93   Seek whoever you miss most
+    ...
+    Habit                          Won  Drew  Lost  Ran out  Suppers  Points
+    Make for the middle              5     0     1        0      428      10
+    ...
+      blue  Day nine. Bakery waited for the widower again. How nice.
+    ...
+    “Seek whoever you miss most” wins, by 93 suppers to 92. The method is clearly at fault.
+
+    The replay is in supper.svg.
+
+Open supper.svg in a browser. It plays for 82 seconds, and then starts again. A viewer that can't
+animate shows the last night. The same seed always gives the same page. For another, try these:
+
     tmp/main --seed 49 --out other.svg   # other friendships, ground and weather
-    tmp/main --habit sociable.txt        # enters a habit of your own
     tmp/main --watch nice                # replays a match of "Stay where it's nice"
     tmp/main --hay 20                    # gives every town 20 bales, in place of six
 
-Open the picture in a browser. It plays for 82 seconds, and then starts again. A viewer that can't
-animate shows the last night. The same seed always gives the same page.
-
-The page is written in Georgia, Liberation Serif, Times New Roman or DejaVu Serif, whichever the
-browser finds first, and its layout allows for each of them. In any other font, writing may collide.
-
-The picture can't go down a pipe. It's only for a file, and the results always go to standard
-output. `--out` refuses `-` and named pipes, and `/dev/stdout` would mix the two.
-
-The picture never replaces one of the run's habit files. If `--out`, or the default supper.svg, leads
-to one by any path or link, the command prints only the reason, writes nothing, and exits with 2.
+Each pairing has its own ground and weather, so one season's table owes much to luck. Even the order of
+the `--habit` options can change the champion. Compare habits over many seeds.
 
 ## The habits
 | Habit | Each hour, a house… |
@@ -36,38 +49,45 @@ to one by any path or link, the command prints only the reason, writes nothing, 
 | March till lunch, then call | marches all morning, and then steers by its nearest friend |
 | Stay where it's nice | doesn't move, and is here as a warning |
 
-A match lasts twelve days. Each tortoise that ends a day behind the frost eats one of the town's bales
-of hay, and a town that needs more than it has left has run out of grazing, and loses. So has a
-town that ends with no house in the pasture. The pasture ends at a dry-stone wall, which stops the
-fastest houses. NOTES.md has the finer rules.
+## Hay, and running out of grazing
+Each tortoise that ends a day behind the frost eats one of its town's bales of hay. A town runs out of
+grazing, and so stops and loses, in any of three ways:
+- **Its hay is gone.** It runs out on the first night that it needs more bales than it has left.
+- **It's short of the pasture.** Its hay has lasted, even to the last bale, but it has no house in the
+  winter pasture on the twelfth night. One house there is enough.
+- **It has stood still.** None of its houses has moved by the twelfth night, except on a tortoise's
+  whim. It runs out then, even if whims have carried a house into the pasture.
 
-## Choosing the hay
+The sheet of a town that's short of the pasture says so, and its note is "No house is in the pasture,
+so the grazing has run out." In the other cases, the sheet says "out of grazing". The pasture ends at
+a dry-stone wall, which stops the fastest houses.
+
 `--hay N` starts every town in every match with N bales, entrants included. N is a whole number from 0
 to 99, and is 6 by default. If it's given twice, the last counts. Any other N is refused: the command
-prints only the reason, exits with 2, and leaves any old picture alone.
-
-A sheet draws up to six bales, which fade as they're eaten. With more, it draws one, and writes the
-number left beside it.
-
-No amount of hay saves a town that dawdles. If it has no house in the winter pasture on the twelfth
-night, it runs out of grazing then, even with bales to spare. One house there is enough. If the hay
-had lasted, even to the last bale, the town's note is "No house is in the pasture, so the grazing has
-run out." Its sheet then says "short of the pasture" in place of "out of grazing".
-
-Nor does hay save a town that stands still. If none of its houses has moved by the twelfth night,
-except on a tortoise's whim, it runs out then, wherever they are.
+prints only the reason, exits with 2, and leaves any old picture alone. A sheet draws up to six bales,
+which fade as they're eaten. With more, it draws one, and writes the number left beside it.
 
 ## Entering a habit of your own
 Write it in a text file, and give that to `--habit`. You can enter up to three.
 
+    cat > sociable.txt <<'END'
     Sociable, within reason
     # Keep ahead of the frost, and otherwise go visiting.
     if frost within 100: march
     follow missed
+    END
+    tmp/main --habit sociable.txt
+
+This one tops the standings of the default season:
+
+    Habit                          Won  Drew  Lost  Ran out  Suppers  Points
+    Sociable, within reason          5     1     1        0      636      11
 
 The first line is the name: at most 29 printable characters, and no other habit's, ignoring case.
 It can't begin with `#`, and it can't be a valid rule, since that's what a file with no name looks
 like. So `follow missed` is refused, but `Follow missed` and `follow the leader` are good names.
+A name can't have a no-break space or a zero-width non-joiner. Neither can be seen, so look for them
+if a name that seems fine is refused as not printable.
 
 Each later line is a rule, either `ACTION` or `if CONDITIONS: ACTION`. Conditions are joined by `and`,
 and each may begin with `not`, as in `if rain and not frost within 150: rest`. Blank lines, lines that
@@ -75,6 +95,7 @@ begin with `#`, and spaces at a line's ends are ignored.
 
 Each morning a tortoise may please itself for a few hours. In every hour after that, its house obeys
 the first rule whose conditions hold and whose action is possible. Failing that, it marches.
+Tortoises keep their distance, so houses that rest can block one that marches, even for days.
 
 | Action | The house… |
 |-|-|
@@ -114,8 +135,22 @@ exits with 1. Either way nothing else is printed, and any old picture is left al
 case. The replay is then that habit's closest match, preferring those in which fewest towns ran out.
 Give it twice to see two habits meet. Without it, the last entrant is watched, if there is one.
 
+## The picture's limits
+The page is written in Georgia, Liberation Serif, Times New Roman or DejaVu Serif, whichever the
+browser finds first, and its layout allows for each of them. In any other font, writing may collide.
+
+The picture can't go down a pipe. It's only for a file, and the results always go to standard
+output. `--out` refuses `-` and named pipes, and `/dev/stdout` would mix the two.
+
+The picture never replaces one of the run's habit files. If `--out`, or the default supper.svg, leads
+to one by any path or link, even a hard link, the command prints only the reason, writes nothing, and
+exits with 2.
+
 ## What's proved, and what's tested
-Proved, for every run that finishes, whatever habits are entered:
+`stet prove` checks the proofs, and `stet test --scripts` runs the tests. NOTES.md has the rules that
+must always hold, and the finer ones that this page leaves out.
+
+These things are proved for every run that finishes, whatever habits are entered.
 - **The league.** Every two habits meet once, and none meets itself. All matches have the same
   friendships and hay, and both towns in a match travel through the same ground and weather. An
   entrant plays red against each habit before it, in order, and entering it changes no earlier match.
@@ -129,18 +164,15 @@ Proved, for every run that finishes, whatever habits are entered:
 - **Suppers.** Two friends share a supper if they end the day within walking distance, and only then.
   No weather sends anyone further than their slippers go. A town's score is the number of its suppers,
   and none counts twice.
-- **Hay.** A town starts with the league's bales, and loses one for each tortoise that ends a day
-  behind the frost. It runs out of grazing, and stops, on the first night that it's short. It also runs
-  out on the twelfth night if no house is in the pasture, or if none has moved except on a whim. Nothing
-  else makes it run out. With fewer than eight bales, a town whose hay lasts is never short of the
-  pasture.
+- **Running out.** A town starts with the league's bales, and loses one for each tortoise that ends a
+  day behind the frost. It runs out in the three ways given above, and in no other. With fewer than
+  eight bales, a town whose hay lasts is never short of the pasture.
 - **More hay** never makes a town run out sooner, and changes no step or supper of the days that it
   would have walked with less. That's with all else the same. It's only tested that `--hay` leaves a
   seed's friendships, ground, weather, starting places and whims as they were.
 - **Winning.** A town that runs out of grazing loses. Between two that don't, more suppers wins.
-  Whatever the hay, "Stay where it's nice" always runs out, and so does any town that moves only on
-  whims. A town that doesn't run out has lasted all twelve days, and has a house in the pasture on the
-  twelfth night, whatever its hay and its habit.
+  Whatever the hay, "Stay where it's nice" always loses, and a town that wins or draws has a house in
+  the pasture on the twelfth night.
 - **The standings.** Each habit has one row, which adds up its own wins, draws, losses, times run
   out and suppers. The rows are in order of points, and then of suppers.
 - **The closest match.** Of the matches in which every watched habit played, the one that's picked has
@@ -151,41 +183,24 @@ Proved, for every run that finishes, whatever habits are entered:
   that were read, and writes to files in no other way. That doesn't cover another program moving them
   in between. The refusal's wording and exit code are only tested.
 
-Checked on every run: each day's note is picked from statements that pass a check against the record
-of that town's day. It's proved that there's always such a statement, that no note skips the check,
-and that whatever passes is true of the record. src/truth.stet says what "true" means for each kind of
-note. The wording is only tested, and the remarks that the naturalist adds are her own opinions.
+The notes are checked on every run. Each is picked from statements that pass a check against the
+record of that town's day. It's proved that there's always such a statement, that no note skips the
+check, and that whatever passes is true of the record. src/truth.stet says what "true" means for each
+kind of note. The wording is only tested, and the remarks that the naturalist adds are her own opinions.
 
 The proofs are about the record of each match, and not about how it's printed or drawn. They take
 the tables of paces, slippers, weather and ground as given. They also trust the record about why a
 house moved or stopped, such as on a whim or to wait for another.
 
-Also only tested: reading the options and the habits' files, which habit a `--watch` names, how the
-built-in habits steer, the whims, how a seed makes the ground and weather, which ground is under a
-spot, the order of habits that are level, which true thing the naturalist picks, and everything that's
-printed or drawn.
-- The tests of the picture read it back as a viewer would (src/viewer.tests), and compare what's on
-  show each day with the match: whose sheet it is, the houses, trails, ground, skies, frost, hay,
-  scores and notes. They also cover entrants, other amounts of hay, and towns that run out.
-- They apply the stylesheet in src/art.svg too (src/style.tests), so a supper's trail only counts if
-  its line can be seen on the paper. A note has to look blue or red, as its town's heading does, and
-  have an arrow whose shape points up or down to that town's sheet.
-- Earlier nights' trails, all piled on one spot, may be no darker than one of them.
-- The wall at the valley's end has to cross the sheet, with its whole label in view, whenever a house
-  has reached it. The tortoises are measured from their drawings, and have to stop just short of it.
-  The width of text is estimated.
-- No writing outside the sheets may touch any other or leave the page, even with ten habits, the widest
-  names and the longest notes. That goes by the widths of Liberation Serif's and DejaVu Serif's letters
-  (src/fonts.tests), or for other characters by the width that the page tells the viewer to keep to.
-  Times New Roman has Liberation Serif's widths. Georgia's are only estimated.
-- Twenty-two runs' printed output is compared word for word with src/printed/.
-- test/replay.py runs the built program, and referees the match again from the saved SVG alone,
-  including each note, which has to match a known wording in full, as far as the picture shows it:
-  it can't show whom a house steered by or waited for. It also adds up the standings again from the
-  printed results. Some of its seasons have three entrants, whose rules are made up at random.
-  Some have more or less hay, which it counts on each sheet every night.
-- test/paths.py names a habit's file and the picture by many paths and links, on a real disk.
+Everything else is only tested. That includes reading the options and the habits' files, which habit a
+`--watch` names, how the built-in habits steer, the whims, how a seed makes the ground and weather,
+which ground is under a spot, the order of habits that are level, which true thing the naturalist
+picks, and everything that's printed or drawn. The tests read the picture back as a viewer would, and
+test/replay.py referees the replayed match again from the saved SVG alone, though that can't show whom
+a house steered by or waited for.
 
-No test looks at how the page renders in a browser, at whether one thing hides another (but for
-the writing outside the sheets, and the words on a sheet whose town has run out), or at the other
-shapes and colours in src/art.svg.
+No test looks at how the page renders in a browser, or at most of the shapes and colours in
+src/art.svg. Nor does any look at whether one thing hides another, but for the writing outside the
+sheets, and the words on a sheet whose town has run out. Text is measured by the widths of Liberation
+Serif, which Times New Roman shares, and of DejaVu Serif. Georgia's widths are only estimated, and
+characters that weren't measured are taken to keep to the width that the page asks for.
