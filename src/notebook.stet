@@ -38,6 +38,9 @@ pub fn write(game: Match) -> Notebook {
     choices = observations(game, day)
     best = choices.max_by(note => appeal(note, favourite, notes))
       else panic("one town is still walking, and its suppers can be counted")
+
+    // The invariant is slow to prove without this.
+    prove best.day == day and is_true(best, game)
     notes.push(best)
   }
 
